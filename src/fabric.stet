@@ -1,0 +1,82 @@
+// Knitted fabric, and how it unravels. A row of stitches is a set of bits, so a run moves down all
+// of its columns at once.
+
+pub const max_rows = 10
+pub const max_columns = 16
+
+// Row 0 is at the shoulders, and column 0 is on the left.
+pub type Row = Int where 0 <= it < max_rows
+pub type Column = Int where 0 <= it < max_columns
+
+// A set of columns, in which column c is bit c.
+pub type Columns = u16
+
+pub type Color = blue | red
+
+pub data Stitch { row: Row, column: Column }
+
+// A set of stitches, such as a sweater, what's left of it or one of its scraps.
+pub data Shape { rows: [Columns; max_rows] }
+
+// How a sweater was knitted, which never changes during a game. A stitch that isn't blue is red. A
+// cable crosses two neighboring stitches, and `cables` has the left one of each such pair.
+pub data Pattern { blue: Shape, cables: Shape }
+
+pub fn Color.other(self) -> Color {
+  match self {
+    :blue => :red
+    :red => :blue
+  }
+}
+
+pub fn has_column(columns: Columns, column: Column) -> Bool { (columns >> column) & 1 == 1 }
+
+pub fn Shape.empty() -> Shape { Shape { rows: [0; max_rows] } }
+
+pub fn Shape.has(self, stitch: Stitch) -> Bool { has_column(@rows[stitch.row], stitch.column) }
+
+pub fn Shape.add(edit self, stitch: Stitch) { @rows[stitch.row] |= u16(1) << stitch.column }
+
+pub fn Shape.size(self) -> Int { @rows.sum(row => row.count_ones()) }
+
+// Lists the stitches in reading order.
+pub fn Shape.stitches(self) -> List<Stitch> {
+  var found = List<Stitch>()
+  for row in 0..max_rows {
+    for column in 0..max_columns {
+      if @has(Stitch { row, column }) { found.push(Stitch { row, column }) }
+    }
+  }
+
+  found
+}
+
+pub fn Pattern.color_of(self, stitch: Stitch) -> Color {
+  if @blue.has(stitch) { :blue } else { :red }
+}
+
+pub fn Pattern.can_pull(self, shape: Shape, player: Color, stitch: Stitch) -> Bool {
+  shape.has(stitch) and @color_of(stitch) == player
+}
+
+// Lists the stitches that a player may pull, in reading order.
+pub fn Pattern.pulls(self, shape: Shape, player: Color) -> List<Stitch> {
+  shape.stitches().filter(stitch => @color_of(stitch) == player)
+}
+
+// Returns what's left of a shape once a stitch has been pulled.
+pub fn Pattern.pull(self, shape: Shape, stitch: Stitch) -> Shape {
+  var rows = shape.rows, run = u16(1) << stitch.column
+  for row in stitch.row..max_rows {
+    run &= rows[row]
+    rows[row] &= ~run
+    run = forked(run, @cables.rows[row])
+  }
+
+  Shape { rows }
+}
+
+// Returns the columns in which a run leaves a row: its own, and any that a cable crosses them with.
+fn forked(run: Columns, cables: Columns) -> Columns {
+  run | ((run & cables) <<% 1) | ((run >> 1) & cables)
+}

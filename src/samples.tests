@@ -1,0 +1,38 @@
+// Builds fabric for tests, from drawings or from generated values.
+import random
+import ./fabric { Pattern, Shape, Stitch }
+
+pub data Sample { pattern: Pattern, shape: Shape }
+
+// Reads rows such as "#xo . #", with a slash between them. # is blue, o is red, a period is no
+// stitch, and an x between two stitches is a cable.
+pub fn drawn(drawing: Str) -> Sample {
+  var blue = Shape.empty(), cables = Shape.empty(), shape = Shape.empty()
+  for row, line in drawing.split('/').list() {
+    for at, symbol in line.trim().bytes {
+      stitch = Stitch { row, column: at / 2 }
+      if symbol is '#' | 'o' { shape.add(stitch) }
+      if symbol == '#' { blue.add(stitch) }
+      if symbol == 'x' { cables.add(stitch) }
+    }
+  }
+
+  Sample { pattern: Pattern { blue, cables }, shape }
+}
+
+// Makes columns of uneven lengths, with random colors and cables, anywhere across the grid.
+pub fn random_sample(seed: Int, columns: Int, rows: Int) -> Sample {
+  var rng = random.new(seed)
+  var blue = Shape.empty(), cables = Shape.empty(), shape = Shape.empty()
+  left = rng.between(0, fabric.max_columns - columns)
+  for column in left..left + columns {
+    for row in 0..rows - rng.below(rng.between(1, rows + 1)) {
+      stitch = Stitch { row, column }
+      shape.add(stitch)
+      if rng.chance(0.5) { blue.add(stitch) }
+      if rng.chance(0.3) { cables.add(stitch) }
+    }
+  }
+
+  Sample { pattern: Pattern { blue, cables }, shape }
+}
