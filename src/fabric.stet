@@ -39,6 +39,22 @@ pub fn Shape.add(edit self, stitch: Stitch) { @rows[stitch.row] |= u16(1) << sti
 
 pub fn Shape.size(self) -> Int { @rows.sum(row => row.count_ones()) }
 
+pub fn Shape.is_empty(self) -> Bool { @columns() == 0 }
+
+// Returns the columns that have any stitches.
+pub fn Shape.columns(self) -> Columns {
+  var columns: Columns = 0
+  for row in @rows { columns |= row }
+  columns
+}
+
+// Returns the part of the shape that's in these columns.
+pub fn Shape.within(self, columns: Columns) -> Shape {
+  var rows = @rows
+  for row in 0..max_rows { rows[row] &= columns }
+  Shape { rows }
+}
+
 // Lists the stitches in reading order.
 pub fn Shape.stitches(self) -> List<Stitch> {
   var found = List<Stitch>()
@@ -79,4 +95,45 @@ pub fn Pattern.pull(self, shape: Shape, stitch: Stitch) -> Shape {
 // Returns the columns in which a run leaves a row: its own, and any that a cable crosses them with.
 fn forked(run: Columns, cables: Columns) -> Columns {
   run | ((run & cables) <<% 1) | ((run >> 1) & cables)
+}
+
+// Returns the cables in a row that still tie two columns together, because a stitch in one hangs
+// from a stitch in the other.
+pub fn Pattern.ties_below(self, shape: Shape, row: Row) -> Columns {
+  if row == max_rows - 1 { return 0 }
+  upper = shape.rows[row]
+  lower = shape.rows[row + 1]
+  @cables.rows[row] & ((upper & (lower >> 1)) | ((upper >> 1) & lower))
+}
+
+// Returns the columns that are tied to the next one on their right.
+fn Pattern.ties(self, shape: Shape) -> Columns {
+  var ties: Columns = 0
+  for row in 0..max_rows { ties |= @ties_below(shape, row) }
+  ties
+}
+
+// Returns a shape's leftmost scrap, and the rest of it. A scrap is a group of columns that cables
+// tie together, so no pull in one scrap touches another.
+pub fn Pattern.split(self, shape: Shape) -> (Shape, Shape) {
+  columns = through_first_scrap(shape.columns(), @ties(shape))
+  (shape.within(columns), shape.within(~columns))
+}
+
+// Returns every column up to and including the first that has stitches and no tie on its right.
+fn through_first_scrap(occupied: Columns, ties: Columns) -> Columns {
+  ends = occupied & ~ties
+  ends ^ (ends -% 1)
+}
+
+// Lists a shape's scraps from left to right.
+pub fn Pattern.scraps(self, shape: Shape) -> List<Shape> {
+  var scraps = List<Shape>(), rest = shape
+  while not rest.is_empty() {
+    (scrap, others) = @split(rest)
+    scraps.push(scrap)
+    rest = others
+  }
+
+  scraps
 }

@@ -53,3 +53,49 @@ test "a player is offered only their own stitches" {
   expect sample.pattern.pulls(sample.shape, :red)
     == [Stitch { row: 0, column: 1 }, Stitch { row: 1, column: 0 }]
 }
+
+fn scrap_columns(drawing: Str) -> List<Columns> {
+  sample = drawn(drawing)
+  sample.pattern.scraps(sample.shape).map(scrap => scrap.columns())
+}
+
+test "cables tie columns into scraps" {
+  expect scrap_columns(".").is_empty()
+  expect scrap_columns("# o . #") == [0b1, 0b10, 0b1000]
+  expect scrap_columns("#xo # # / o #xo # / . # o .") == [0b111, 0b1000]
+}
+
+test "a cable holds only while a stitch hangs from it" {
+  expect scrap_columns("#xo / o .") == [0b11]
+  expect scrap_columns("#xo / . o") == [0b11]
+  expect scrap_columns("#xo / . .") == [0b1, 0b10]
+}
+
+test "scraps share out the stitches, and a pull stays in its scrap" (seed: Int) {
+  sample = random_sample(seed, max_columns, max_rows)
+  scraps = sample.pattern.scraps(sample.shape)
+  for stitch in sample.shape.stitches() {
+    expect scraps.count(scrap => scrap.has(stitch)) == 1
+    left = sample.pattern.pull(sample.shape, stitch)
+    for scrap in scraps {
+      if not scrap.has(stitch) { expect left.within(scrap.columns()) == scrap }
+    }
+  }
+
+  expect scraps.sum(scrap => scrap.size()) == sample.shape.size()
+}
+
+test "no scrap could be split further" (seed: Int) {
+  sample = random_sample(seed, max_columns, max_rows)
+  for scrap in sample.pattern.scraps(sample.shape) {
+    // Whichever column we cut after, some pull reaches across the cut.
+    first = scrap.columns().trailing_zeros()
+    for cut in first + 1..first + scrap.columns().count_ones() {
+      left = (u16(1) << cut) - 1
+      expect scrap.stitches().any(stitch => {
+        far_side = if stitch.column < cut { ~left } else { left }
+        sample.pattern.pull(scrap, stitch).within(far_side) != scrap.within(far_side)
+      })
+    }
+  }
+}
