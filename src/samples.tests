@@ -1,6 +1,6 @@
 // Builds fabric for tests, from drawings or from generated values.
 import random
-import ./fabric { Pattern, Shape, Stitch }
+import ./fabric { Color, Pattern, Shape, Stitch }
 
 pub data Sample { pattern: Pattern, shape: Shape }
 
@@ -35,4 +35,20 @@ pub fn random_sample(seed: Int, columns: Int, rows: Int) -> Sample {
   }
 
   Sample { pattern: Pattern { blue, cables }, shape }
+}
+
+// Decides who wins by trying every line of play. It knows nothing of scraps or worths.
+pub type Referee { pattern: Pattern, outcomes: Map<(Shape, Color), Bool> }
+
+pub fn Referee.new(pattern: Pattern) -> Referee { Referee { pattern, outcomes: Map() } }
+
+pub fn Referee.mover_wins(edit self, shape: Shape, mover: Color) -> Bool {
+  if @outcomes.get((shape, mover)) is some(known) { return known }
+  var wins = false
+  for stitch in @pattern.pulls(shape, mover) {
+    if not wins and not @mover_wins(@pattern.pull(shape, stitch), mover.other()) { wins = true }
+  }
+
+  @outcomes[(shape, mover)] = wins
+  wins
 }

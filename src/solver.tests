@@ -1,0 +1,62 @@
+import ./fabric { Stitch }
+import ./samples { Referee, Sample, drawn, random_sample }
+import ./worth { whole_move }
+
+fn eighths_in(drawing: Str) -> Int {
+  sample = drawn(drawing)
+  var solver = Solver(sample.pattern)
+  found = solver.solve(sample.shape) * 8
+  expect found % whole_move == 0
+  found / whole_move
+}
+
+test "single columns have the values of Hackenbush stalks" {
+  expect eighths_in(".") == 0
+  expect eighths_in("# / # / #") == 24
+  expect eighths_in("# / o") == 4
+  expect eighths_in("# / o / #") == 6
+  expect eighths_in("# / o / o / #") == 3
+  expect eighths_in("o / o / # / #") == -10
+}
+
+test "separate scraps add up" { expect eighths_in("# # o / o o .") == 0 }
+
+test "a cable changes a worth" {
+  expect eighths_in("# o / o o") == -12
+  expect eighths_in("#xo / o o") == -6  // Blue can leave -1 at best, and red -1/2.
+}
+
+// Adds a loose column that's worth exactly `target`, by Berlekamp's rule: a stitch is a whole move
+// until the color first changes, and from there on each is half of the one above.
+fn with_stalk(sample: Sample, column: Int, target: Worth) -> Sample {
+  var grown = sample, sum = 0, step = whole_move, has_turned = false, row = 0
+  while sum != target {
+    is_blue = sum < target
+    if is_blue != (target > 0) { has_turned = true }
+    if has_turned { step /= 2 }
+    sum += if is_blue { step } else { -step }
+    grown.shape.add(Stitch { row, column })
+    if is_blue { grown.pattern.blue.add(Stitch { row, column }) }
+    row += 1
+  }
+
+  grown
+}
+
+test "fabric and the opposite of its worth cancel out, so whoever starts loses" (seed: Int) {
+  sample = random_sample(seed, 3, 3)
+  var solver = Solver(sample.pattern)
+  far_column = if sample.shape.columns() < 256 { 15 } else { 0 }
+  balanced = with_stalk(sample, far_column, -solver.solve(sample.shape))
+  var referee = Referee(balanced.pattern)
+  expect not referee.mover_wins(balanced.shape, :blue)
+  expect not referee.mover_wins(balanced.shape, :red)
+}
+
+test "a worth's sign says who wins" (seed: Int) {
+  sample = random_sample(seed, 5, 4)
+  var solver = Solver(sample.pattern), referee = Referee(sample.pattern)
+  found = solver.solve(sample.shape)
+  expect referee.mover_wins(sample.shape, :blue) == (found > 0)
+  expect referee.mover_wins(sample.shape, :red) == (found < 0)
+}
