@@ -31,6 +31,13 @@ pub fn Color.other(self) -> Color {
 
 pub fn has_column(columns: Columns, column: Column) -> Bool { (columns >> column) & 1 == 1 }
 
+// Returns the columns from `first` up to but not including `end`.
+pub fn column_range(first: Int, end: Int) -> Columns {
+  require 0 <= first <= end <= max_columns
+
+  u16((1 << end) - (1 << first))
+}
+
 pub fn Shape.empty() -> Shape { Shape { rows: [0; max_rows] } }
 
 pub fn Shape.has(self, stitch: Stitch) -> Bool { has_column(@rows[stitch.row], stitch.column) }

@@ -60,3 +60,36 @@ test "a worth's sign says who wins" (seed: Int) {
   expect referee.mover_wins(sample.shape, :blue) == (found > 0)
   expect referee.mover_wins(sample.shape, :red) == (found < 0)
 }
+
+test "a scrap of 40 stitches is solved, and one of 41 is estimated" {
+  forty = "#xo #xo # / o #xo #xo / " + "# o o # o / ".repeat(6)
+  for (drawing, is_exact) in [(forty, true), (forty + "#", false)] {
+    sample = drawn(drawing)
+    var solver = Solver(sample.pattern)
+    expect sample.pattern.scraps(sample.shape).size == 1
+    expect solver.appraise(sample.shape).is_exact == is_exact
+  }
+}
+
+test "any number of small scraps add up to an exact total" {
+  sample = drawn("# # # # # # o o / ".repeat(10))
+  var solver = Solver(sample.pattern)
+  expect solver.appraise(sample.shape) == Appraisal { worth: 40 * whole_move, is_exact: true }
+}
+
+test "one large scrap makes the total an estimate" {
+  sample = drawn("o #x# #x# # o / . # #x# #x# / " + ". # # # # # / ".repeat(8))
+  var solver = Solver(sample.pattern)
+  expect solver.appraise(sample.shape) == Appraisal { worth: 48 * whole_move, is_exact: false }
+}
+
+test "estimates are close to the truth on average" {
+  var error = 0
+  for seed in 0..40 {
+    sample = random_sample(seed, 7, 5)
+    var solver = Solver(sample.pattern)
+    error += (solver.estimate(sample.shape) - solver.solve(sample.shape)).abs()
+  }
+
+  expect error / 40 < whole_move / 10
+}
