@@ -16,4 +16,4 @@
 4. A scrap that's small enough to solve gets its exact value, and every other value is labeled an
    estimate.
 5. A win that the computer declares certain is never lost.
-6. The same seed and size always knit the same sweater.
+6. The same seed, size and edge always knit the same sweater.

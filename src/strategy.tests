@@ -1,0 +1,40 @@
+import ./samples { Referee, drawn, random_sample }
+
+fn options_in(drawing: Str, player: Color) -> List<Option> {
+  sample = drawn(drawing)
+  var judge = Solver(sample.pattern)
+  ranked_options(edit judge, sample.shape, player)
+}
+
+test "a player with no stitch has no options" { expect options_in("# #", :red).is_empty() }
+
+test "a stitch that the other player could unravel is spent before a safe one" {
+  options = options_in("o # / . o", :red)
+  expect options.map(option => option.stitch.column) == [1, 0]
+  expect options.map(option => option.is_certain_win(:red)) == [true, false]
+}
+
+test "a certain win comes before an estimate that looks better" {
+  // A scrap of 42 stitches. It's still too large after a pull at the hem.
+  options = options_in("oxo oxo oxo / o oxo oxo o / " + "o o o o o o / ".repeat(5), :red)
+  expect options[0].is_certain_win(:red)
+  expect options.any(option => option.leaves.worth < options[0].leaves.worth)
+}
+
+test "an estimate is never a certain win" {
+  leaves = Appraisal { worth: 99 * worth.whole_move, is_exact: false }
+  expect not Option { stitch: Stitch { row: 0, column: 0 }, leaves }.is_certain_win(:blue)
+}
+
+test "the certain wins are just the pulls that beat every reply" (seed: Int, player: Color) {
+  sample = random_sample(seed, 5, 4)
+  var judge = Solver(sample.pattern), referee = Referee(sample.pattern)
+  options = ranked_options(edit judge, sample.shape, player)
+  for option in options {
+    left = sample.pattern.pull(sample.shape, option.stitch)
+    expect option.is_certain_win(player) == not referee.mover_wins(left, player.other())
+  }
+
+  expect (options.first() is some(best) and best.is_certain_win(player))
+    == referee.mover_wins(sample.shape, player)
+}
