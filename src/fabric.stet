@@ -55,6 +55,20 @@ pub fn Shape.columns(self) -> Columns {
   columns
 }
 
+// Returns the first and last columns that have any stitches.
+pub fn Shape.span(self) -> (Column, Column) {
+  require not @is_empty()
+
+  (@columns().trailing_zeros(), max_columns - 1 - @columns().leading_zeros())
+}
+
+// Returns the stitches that aren't in the other shape.
+pub fn Shape.without(self, other: Shape) -> Shape {
+  var rows = @rows
+  for row in 0..max_rows { rows[row] &= ~other.rows[row] }
+  Shape { rows }
+}
+
 // Returns the part of the shape that's in these columns.
 pub fn Shape.within(self, columns: Columns) -> Shape {
   var rows = @rows
