@@ -158,3 +158,10 @@ pub fn Pattern.scraps(self, shape: Shape) -> List<Shape> {
 
   scraps
 }
+
+// Returns the scrap that a column is part of. The column must have a stitch.
+pub fn Pattern.scrap_at(self, shape: Shape, column: Column) -> Shape {
+  scraps = @scraps(shape)
+  scraps.first_where(scrap => has_column(scrap.columns(), column))
+    else panic("every column that has a stitch is in a scrap")
+}

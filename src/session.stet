@@ -1,0 +1,115 @@
+// The conversation with the player. It takes a line and returns lines, and uses no ports.
+import unicode/wrapping
+import ./commands
+import ./fabric { Shape, Stitch }
+import ./game { Game }
+import ./knitting { Sweater }
+import ./names
+import ./picture
+
+const line_width = 78.0
+
+pub type Session {
+  sweater: Sweater,
+  game: Game,
+  is_colored: Bool,
+  has_quit: Bool,
+  output: List<Text>,
+}
+
+pub fn Session.new(sweater: Sweater, is_colored: Bool) -> Session {
+  game = Game(sweater.pattern, sweater.shape)
+  Session { sweater, game, is_colored, has_quit: false, output: [] }
+}
+
+pub fn Session.is_over(self) -> Bool { @has_quit or @game.winner() is not none }
+
+pub fn Session.greet(edit self) -> List<Text> {
+  blue = picture.symbol(:blue, @is_colored)
+  red = picture.symbol(:red, @is_colored)
+  @output.push("You are blue ({blue}), and the computer is red ({red}). Type help for the rules.")
+  @show(@game.shape)
+  @end_reply()
+}
+
+pub fn Session.respond(edit self, line: [u8]) -> List<Text> {
+  match commands.parse(line) {
+    some(:pull(stitch)) => @pull(stitch)
+    some(:show) => @show(@game.shape)
+    some(:help) => @output.push(commands.help)
+    some(:quit) => @has_quit = true
+    none => @say("Type a stitch such as c4, or help.")
+  }
+
+  @end_reply()
+}
+
+// Adds the result or a prompt, and hands over all that has been said.
+fn Session.end_reply(edit self) -> List<Text> {
+  match @game.winner() {
+    some(:blue) => @say("Red has nothing left to pull. You win!")
+    some(:red) => @say("You have nothing left to pull. Red wins.")
+    none => @say(if @has_quit { "You put the sweater down." } else { "Your pull?" })
+  }
+
+  replace(edit @output, [])
+}
+
+fn Session.pull(edit self, stitch: Stitch) {
+  before = @game.shape
+  @play_round(stitch) catch reason { return @refuse(stitch, reason) }
+  @show(before)
+}
+
+fn Session.refuse(edit self, stitch: Stitch, reason: game.Refusal) {
+  name = names.of_stitch(stitch)
+  match reason {
+    :missing => @say("There's no stitch at {name}.")
+    :wrong_color => @say("{name} is red, and you may pull only blue stitches.")
+    :out_of_turn => @say("It isn't your turn.")
+  }
+}
+
+// Makes the player's pull, and then the computer's if it has one.
+fn Session.play_round(edit self, stitch: Stitch) {
+  start = @game.shape
+  @game.pull(stitch)
+  @narrate("You pull", stitch, start)
+
+  before_reply = @game.shape
+  had_declared_win = @game.has_declared_win
+  options = @game.reply()
+  best = options.first() else return
+  @narrate("Red pulls", best.stitch, before_reply)
+  if @game.has_declared_win and not had_declared_win { @say("Red declares: my win is certain.") }
+}
+
+// Tells what the latest pull did to the fabric that was there before it.
+fn Session.narrate(edit self, action: Str, stitch: Stitch, before: Shape) {
+  var story = "{action} {names.of_stitch(stitch)}"
+  others = before.without(@game.shape).stitches().filter(each => each != stitch)
+  if not others.is_empty() {
+    story += ", which unravels {names.listed(others.map(each => names.of_stitch(each)))}"
+  }
+
+  story += "."
+  scrap = @sweater.pattern.scrap_at(before, stitch.column)
+  pieces = @sweater.pattern.scraps(@game.shape.within(scrap.columns()))
+  if pieces.size > 1 {
+    piece_names = names.listed(pieces.map(piece => names.of_scrap(piece)))
+    story += " Scrap {names.of_scrap(scrap)} falls into {piece_names}."
+  }
+
+  @say(story)
+}
+
+// Draws the sweater, and marks what has unraveled since it was `before`.
+fn Session.show(edit self, before: Shape) {
+  @output.push("")
+  @output += picture.draw(@sweater, before, @game.shape, @is_colored)
+  @output.push("")
+}
+
+fn Session.say(edit self, prose: Str) {
+  @output += wrapping.at_spaces(prose, line_width, word => F64(word.size))
+}

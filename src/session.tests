@@ -1,0 +1,40 @@
+import ./samples { drawn }
+
+fn session_on(drawing: Str) -> Session {
+  sample = drawn(drawing)
+  Session(Sweater { pattern: sample.pattern, shape: sample.shape }, false)
+}
+
+test "a refused line says why, and changes nothing" {
+  var session = session_on("# o # o")
+  expect session.respond("b1") == ["b1 is red, and you may pull only blue stitches.", "Your pull?"]
+  expect session.respond("a2") == ["There's no stitch at a2.", "Your pull?"]
+  expect session.respond([0xff, 0]) == ["Type a stitch such as c4, or help.", "Your pull?"]
+  expect session.game.shape == drawn("# o # o").shape
+}
+
+test "a pull tells what it unraveled, and how the scrap fell apart" {
+  var session = session_on("# #xo # / o o #xo / . . # o")
+  expect session.respond("b1")[0]
+    == "You pull b1, which unravels b2, c2, c3 and d3. Scrap b-d falls into c and d."
+}
+
+test "the player wins when red has nothing to pull" {
+  var session = session_on("# # # # / o")
+  expect session.respond("a1").last() == "Red has nothing left to pull. You win!"
+  expect session.is_over()
+}
+
+test "red declares a certain win once, and then wins" {
+  var session = session_on("# # o o")
+  expect session.respond("a1").has("Red declares: my win is certain.")
+  last_round = session.respond("b1")
+  expect not last_round.has("Red declares: my win is certain.")
+  expect last_round.last() == "You have nothing left to pull. Red wins."
+  expect session.is_over()
+}
+
+test "any line gets a prompt or an ending" (line: List<u8>) {
+  var session = session_on("#xo # o / o # o #")
+  expect (session.respond(line).last() == "Your pull?") != session.is_over()
+}
