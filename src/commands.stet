@@ -2,15 +2,20 @@
 import ./fabric { Stitch }
 import ./names
 
-pub type Command = pull(Stitch) | show | help | quit
+pub type Command = pull(Stitch) | show | tutor | help | quit
 
 pub const help = """
   You pull blue stitches, and the computer pulls red ones. A pulled stitch
   runs down its column. Where a cable (><) crosses two stitches, a run through
   either one goes on below both. Whoever has nothing left to pull loses.
 
+  The tutor values each scrap in spare moves for one side, and adds them up.
+  Every pull costs its side something. If the exact sum after your pull is 0 or
+  favors you, you can force a win.
+
     c4      pull the stitch in column c and row 4
     show    draw the sweater again
+    tutor   turn the tutor off or on
     help    print this
     quit    leave the game
   """
@@ -20,6 +25,7 @@ pub fn parse(line: [u8]) -> Command? {
   lower = line.lower_ascii()
   match lower.words().list() {
     [] | ["show"] => :show
+    ["tutor"] => :tutor
     ["help"] | ["?"] => :help
     ["quit"] => :quit
     [name] | ["pull", name] => :pull(try names.parse_stitch(name))

@@ -1,25 +1,36 @@
 // The conversation with the player. It takes a line and returns lines, and uses no ports.
 import unicode/wrapping
 import ./commands
-import ./fabric { Shape, Stitch }
+import ./fabric { Color, Shape, Stitch }
 import ./game { Game }
 import ./knitting { Sweater }
 import ./names
 import ./picture
+import ./strategy { Option }
+import ./tutor { Tutor }
 
 const line_width = 78.0
 
 pub type Session {
   sweater: Sweater,
   game: Game,
+  tutor: Tutor,
+  is_tutor_on: Bool,
   is_colored: Bool,
   has_quit: Bool,
   output: List<Text>,
 }
 
 pub fn Session.new(sweater: Sweater, is_colored: Bool) -> Session {
-  game = Game(sweater.pattern, sweater.shape)
-  Session { sweater, game, is_colored, has_quit: false, output: [] }
+  Session {
+    sweater,
+    game: Game(sweater.pattern, sweater.shape),
+    tutor: Tutor(sweater.pattern),
+    is_tutor_on: true,
+    is_colored,
+    has_quit: false,
+    output: [],
+  }
 }
 
 pub fn Session.is_over(self) -> Bool { @has_quit or @game.winner() is not none }
@@ -36,6 +47,7 @@ pub fn Session.respond(edit self, line: [u8]) -> List<Text> {
   match commands.parse(line) {
     some(:pull(stitch)) => @pull(stitch)
     some(:show) => @show(@game.shape)
+    some(:tutor) => @toggle_tutor()
     some(:help) => @output.push(commands.help)
     some(:quit) => @has_quit = true
     none => @say("Type a stitch such as c4, or help.")
@@ -53,6 +65,11 @@ fn Session.end_reply(edit self) -> List<Text> {
   }
 
   replace(edit @output, [])
+}
+
+fn Session.toggle_tutor(edit self) {
+  @is_tutor_on = not @is_tutor_on
+  @say("The tutor is {if @is_tutor_on { "on" } else { "off" }}.")
 }
 
 fn Session.pull(edit self, stitch: Stitch) {
@@ -81,7 +98,13 @@ fn Session.play_round(edit self, stitch: Stitch) {
   options = @game.reply()
   best = options.first() else return
   @narrate("Red pulls", best.stitch, before_reply)
+  if @is_tutor_on { @explain(before_reply, :red, options) }
   if @game.has_declared_win and not had_declared_win { @say("Red declares: my win is certain.") }
+}
+
+fn Session.explain(edit self, shape: Shape, player: Color, options: [Option]) {
+  @say("Tutor: {tutor.reasoning(player, options)}")
+  @output += @tutor.option_table(shape, player, options)
 }
 
 // Tells what the latest pull did to the fabric that was there before it.
@@ -108,6 +131,10 @@ fn Session.show(edit self, before: Shape) {
   @output.push("")
   @output += picture.draw(@sweater, before, @game.shape, @is_colored)
   @output.push("")
+  if @is_tutor_on and not @game.shape.is_empty() {
+    @output += @tutor.scrap_table(@game.shape)
+    @output.push("")
+  }
 }
 
 fn Session.say(edit self, prose: Str) {

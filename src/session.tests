@@ -38,3 +38,13 @@ test "any line gets a prompt or an ending" (line: List<u8>) {
   var session = session_on("#xo # o / o # o #")
   expect (session.respond(line).last() == "Your pull?") != session.is_over()
 }
+
+test "the tutor explains red's pull and lists the scraps, until it's turned off" {
+  var session = session_on("# # # o / . . . o")
+  round = session.respond("a1")
+  expect round.any(line => line.starts_with("Tutor: Of red's 2 pulls"))
+  expect round.has("  Sum           3  1 for blue")
+
+  expect session.respond("tutor") == ["The tutor is off.", "Your pull?"]
+  expect not session.respond("b1").any(line => line.contains("Tutor") or line.contains("Scrap"))
+}

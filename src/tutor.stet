@@ -1,0 +1,98 @@
+// Explains what the scraps are worth, and why a pull is good.
+import unicode
+import ./fabric { Color, Pattern, Shape }
+import ./names
+import ./solver { Appraisal, Solver }
+import ./strategy { Option }
+import ./worth
+
+const estimate_label = " (estimate)"
+
+// How many of the best pulls are compared.
+const shown_options = 3
+
+pub type Tutor { solver: Solver }
+
+pub fn Tutor.new(pattern: Pattern) -> Tutor { Tutor { solver: Solver(pattern) } }
+
+// Says how many spare moves something is worth, and whose they are. Every worth that the tutor
+// prints goes through here, so an estimate can't pass for exact.
+fn worth_text(appraisal: Appraisal) -> Text {
+  side = match appraisal.worth.sign() {
+    1 => " for blue"
+    -1 => " for red"
+    else => ""
+  }
+
+  if appraisal.is_exact {
+    worth.fraction_text(appraisal.worth) + side
+  } else {
+    worth.decimal_text(appraisal.worth) + side + estimate_label
+  }
+}
+
+fn indented_table(rows: [List<Text>], alignments: [unicode.Align]) -> List<Text> {
+  unicode.format_table(rows, alignments).lines().map(line => "  {line.trim_end()}")
+}
+
+// Lists each scrap's worth, and their sum if there's more than one.
+pub fn Tutor.scrap_table(edit self, shape: Shape) -> List<Text> {
+  var rows: List<List<Text>> = [["Scrap", "Stitches", "Spare moves"]]
+  scraps = @solver.pattern.scraps(shape)
+  for scrap in scraps {
+    rows.push([names.of_scrap(scrap), "{scrap.size()}", worth_text(@solver.appraise(scrap))])
+  }
+
+  if scraps.size > 1 {
+    rows.push(["Sum", "{shape.size()}", worth_text(@solver.appraise(shape))])
+  }
+
+  indented_table(rows, [:left, :right, :left])
+}
+
+// Compares the first few of a player's ranked options: what each costs in its own scrap, and the
+// sum that it leaves.
+pub fn Tutor.option_table(edit self, shape: Shape, player: Color, options: [Option]) -> List<Text> {
+  var rows: List<List<Text>> = [["Pull", "Scrap", "Costs {player}", "Leaves a sum of"]]
+  for option in options.first_items(shown_options) {
+    scrap = @solver.pattern.scrap_at(shape, option.stitch.column)
+    before = @solver.appraise(scrap)
+    after = @solver.appraise(@solver.pattern.pull(scrap, option.stitch))
+
+    // A good pull costs less than an estimate's error, so their difference would mean nothing.
+    cost = if before.is_exact { worth.fraction_text(before.worth - after.worth) } else { "unknown" }
+    stitch_name = names.of_stitch(option.stitch)
+    rows.push([stitch_name, names.of_scrap(scrap), cost, worth_text(option.leaves)])
+  }
+
+  indented_table(rows, [:left, :left, :left, :left])
+}
+
+// Says why the first of a player's ranked options was chosen, and what follows from it.
+pub fn reasoning(player: Color, options: [Option]) -> Text {
+  require not options.is_empty()
+
+  best = options[0]
+  name = names.of_stitch(best.stitch)
+  lead = strategy.lead(player, best.leaves.worth)
+  choice = if options.size == 1 {
+    "{name} is {player}'s only pull."
+  } else if options.any(option => strategy.lead(player, option.leaves.worth) > lead) {
+    "Of {player}'s {options.size} pulls, {name} is the best that doesn't rest on an estimate."
+  } else {
+    "Of {player}'s {options.size} pulls, none leaves it a better sum than {name}."
+  }
+
+  other = player.other()
+  outlook = if not best.leaves.is_exact {
+    "A scrap is still too large to solve, so nothing is certain."
+  } else if lead > 0 {
+    "The sum is exact and favors {player}, so {player} can force a win."
+  } else if lead == 0 {
+    "At exactly 0 whoever pulls next runs out first, so {player} can force a win."
+  } else {
+    "The sum is exact and favors {other}, so after that {other} can force a win."
+  }
+
+  "{choice} {outlook}"
+}

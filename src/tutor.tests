@@ -1,0 +1,65 @@
+import ./samples { drawn }
+
+// A scrap of 42 blue stitches in columns a to f, and a red one in column g.
+const large = "#x# #x# #x# o / # #x# #x# # / " + "# # # # # # / ".repeat(5)
+
+fn scraps_in(drawing: Str) -> Text {
+  sample = drawn(drawing)
+  var tutor = Tutor(sample.pattern)
+  tutor.scrap_table(sample.shape).join("\n")
+}
+
+fn advice(drawing: Str, player: Color) -> Text {
+  sample = drawn(drawing)
+  var tutor = Tutor(sample.pattern)
+  options = strategy.ranked_options(edit tutor.solver, sample.shape, player)
+  ([reasoning(player, options)] + tutor.option_table(sample.shape, player, options)).join("\n")
+}
+
+test "each scrap is listed with its exact worth, and then their sum" {
+  expect scraps_in("# #xo o / o o o #") == """
+      Scrap  Stitches  Spare moves
+      a             2  1/2 for blue
+      b-c           4  3/4 for red
+      d             2  1/2 for red
+      Sum           8  3/4 for red
+    """
+}
+
+test "a large scrap is labeled an estimate, and so is any sum that includes it" {
+  expect scraps_in(large) == """
+      Scrap  Stitches  Spare moves
+      a-f          42  42.00 for blue (estimate)
+      g             1  1 for red
+      Sum          43  41.00 for blue (estimate)
+    """
+}
+
+test "the best pulls are compared by cost and by sum" {
+  expect advice("# o # / o . #", :red) == """
+    Of red's 2 pulls, none leaves it a better sum than a2. The sum is exact and favors blue, so after that blue can force a win.
+      Pull  Scrap  Costs red  Leaves a sum of
+      a2    a      1/2        2 for blue
+      b1    b      1          2 1/2 for blue
+    """
+}
+
+test "a sum of zero wins for whoever left it" {
+  expect advice("# / o", :blue).lines()[0]
+    == "a1 is blue's only pull. "
+      + "At exactly 0 whoever pulls next runs out first, so blue can force a win."
+}
+
+test "nothing is called certain while a scrap is too large" {
+  expect advice(large, :red) == """
+    g1 is red's only pull. A scrap is still too large to solve, so nothing is certain.
+      Pull  Scrap  Costs red  Leaves a sum of
+      g1    g      1          42.00 for blue (estimate)
+    """
+}
+
+test "the tutor says when a certain win was preferred to a better estimate" {
+  lines = advice(large, :blue).lines()
+  expect lines[0].contains("a6 is the best that doesn't rest on an estimate")
+  expect lines[2] == "  a6    a-f    unknown     39 for blue"
+}
