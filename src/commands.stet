@@ -1,8 +1,17 @@
 // What the player can type.
-import ./fabric { Stitch }
+import ./fabric { Column, Stitch }
 import ./names
 
-pub type Command = pull(Stitch) | show | tutor | help | quit
+pub type Command =
+  | pull(Stitch)
+  | preview(Stitch)
+  | why(Column)
+  | hint
+  | finish
+  | show
+  | tutor
+  | help
+  | quit
 
 pub const help = """
   You pull blue stitches, and the computer pulls red ones. A pulled stitch
@@ -14,6 +23,10 @@ pub const help = """
   favors you, you can force a win.
 
     c4      pull the stitch in column c and row 4
+    try c4  see what any stitch would unravel, without pulling it
+    why c   ask how the scrap in column c gets its worth
+    hint    ask for your best pulls
+    finish  let the tutor play the rest of the game for you
     show    draw the sweater again
     tutor   turn the tutor off or on
     help    print this
@@ -25,9 +38,13 @@ pub fn parse(line: [u8]) -> Command? {
   lower = line.lower_ascii()
   match lower.words().list() {
     [] | ["show"] => :show
+    ["hint"] => :hint
+    ["finish"] => :finish
     ["tutor"] => :tutor
     ["help"] | ["?"] => :help
     ["quit"] => :quit
+    ["try", name] => :preview(try names.parse_stitch(name))
+    ["why", name] => :why(try names.parse_column(name.cut('-').0))  // A scrap's name will do too.
     [name] | ["pull", name] => :pull(try names.parse_stitch(name))
     else => none
   }
@@ -36,3 +53,4 @@ pub fn parse(line: [u8]) -> Command? {
 expect parse("  PULL  C4 ") == :pull(Stitch { row: 3, column: 2 })
 expect parse("") == :show
 expect parse("c4 c5") is none
+expect parse("why c-f") == :why(2)

@@ -1,7 +1,7 @@
 // The conversation with the player. It takes a line and returns lines, and uses no ports.
 import unicode/wrapping
 import ./commands
-import ./fabric { Color, Shape, Stitch }
+import ./fabric { Color, Column, Shape, Stitch }
 import ./game { Game }
 import ./knitting { Sweater }
 import ./names
@@ -44,8 +44,14 @@ pub fn Session.greet(edit self) -> List<Text> {
 }
 
 pub fn Session.respond(edit self, line: [u8]) -> List<Text> {
+  require not @is_over()
+
   match commands.parse(line) {
     some(:pull(stitch)) => @pull(stitch)
+    some(:preview(stitch)) => @preview(stitch)
+    some(:why(column)) => @explain_scrap(column)
+    some(:hint) => @explain(@game.shape, :blue, @tutor.options(@game.shape, :blue))
+    some(:finish) => @finish()
     some(:show) => @show(@game.shape)
     some(:tutor) => @toggle_tutor()
     some(:help) => @output.push(commands.help)
@@ -74,8 +80,37 @@ fn Session.toggle_tutor(edit self) {
 
 fn Session.pull(edit self, stitch: Stitch) {
   before = @game.shape
-  @play_round(stitch) catch reason { return @refuse(stitch, reason) }
+  @play_round(stitch, is_explained: @is_tutor_on) catch reason { return @refuse(stitch, reason) }
   @show(before)
+}
+
+// Shows what a pull would do. The stitch may be red, so that the player can see a threat.
+fn Session.preview(edit self, stitch: Stitch) {
+  if not @game.shape.has(stitch) { return @refuse(stitch, :missing) }
+  left = @sweater.pattern.pull(@game.shape, stitch)
+  @draw(@game.shape, left)
+  count = @game.shape.without(left).size().with_noun("stitch", "stitches")
+  @say(
+    "Pulling {names.of_stitch(stitch)} would take {count}, and leave a sum of {@tutor.sum_text(left)}."
+  )
+}
+
+fn Session.explain_scrap(edit self, column: Column) {
+  if fabric.has_column(@game.shape.columns(), column) {
+    @say("Tutor: {@tutor.derivation(@sweater.pattern.scrap_at(@game.shape, column))}")
+  } else {
+    @say("There's no stitch in column {names.of_column(column)}.")
+  }
+}
+
+// Makes the tutor's choice for the player, round after round.
+fn Session.finish(edit self) {
+  while not @is_over() {
+    best = @tutor.options(@game.shape, :blue)[0]
+    @play_round(best.stitch, is_explained: false) catch _ { panic("the tutor's pull is legal") }
+  }
+
+  @show(@game.shape)
 }
 
 fn Session.refuse(edit self, stitch: Stitch, reason: game.Refusal) {
@@ -88,7 +123,7 @@ fn Session.refuse(edit self, stitch: Stitch, reason: game.Refusal) {
 }
 
 // Makes the player's pull, and then the computer's if it has one.
-fn Session.play_round(edit self, stitch: Stitch) {
+fn Session.play_round(edit self, stitch: Stitch, is_explained: Bool) {
   start = @game.shape
   @game.pull(stitch)
   @narrate("You pull", stitch, start)
@@ -98,7 +133,7 @@ fn Session.play_round(edit self, stitch: Stitch) {
   options = @game.reply()
   best = options.first() else return
   @narrate("Red pulls", best.stitch, before_reply)
-  if @is_tutor_on { @explain(before_reply, :red, options) }
+  if is_explained { @explain(before_reply, :red, options) }
   if @game.has_declared_win and not had_declared_win { @say("Red declares: my win is certain.") }
 }
 
@@ -128,13 +163,17 @@ fn Session.narrate(edit self, action: Str, stitch: Stitch, before: Shape) {
 
 // Draws the sweater, and marks what has unraveled since it was `before`.
 fn Session.show(edit self, before: Shape) {
-  @output.push("")
-  @output += picture.draw(@sweater, before, @game.shape, @is_colored)
-  @output.push("")
+  @draw(before, @game.shape)
   if @is_tutor_on and not @game.shape.is_empty() {
     @output += @tutor.scrap_table(@game.shape)
     @output.push("")
   }
+}
+
+fn Session.draw(edit self, before: Shape, left: Shape) {
+  @output.push("")
+  @output += picture.draw(@sweater, before, left, @is_colored)
+  @output.push("")
 }
 
 fn Session.say(edit self, prose: Str) {

@@ -48,3 +48,20 @@ test "the tutor explains red's pull and lists the scraps, until it's turned off"
   expect session.respond("tutor") == ["The tutor is off.", "Your pull?"]
   expect not session.respond("b1").any(line => line.contains("Tutor") or line.contains("Scrap"))
 }
+
+test "try, why and hint answer without making a pull" {
+  var session = session_on("# o # . / o # . .")
+  preview = session.respond("try b1")
+  expect preview.has("  2  o  ~")
+  expect preview.has("Pulling b1 would take 2 stitches, and leave a sum of 1 1/2 for blue.")
+  expect session.respond("try d1")[0] == "There's no stitch at d1."
+  expect session.respond("why a")[0].starts_with("Tutor: Scrap a has 2 stitches.")
+  expect session.respond("why p")[0] == "There's no stitch in column p."
+  expect session.respond("hint")[0].contains("none leaves it a better sum than b2")
+  expect session.game.shape == session.sweater.shape
+}
+
+test "finish wins a sweater that's exactly in blue's favor" {
+  var session = Session(knitting.knit(each(0..5), :baby, 0), false)
+  expect session.respond("finish").last() == "Red has nothing left to pull. You win!"
+}

@@ -35,6 +35,37 @@ fn indented_table(rows: [List<Text>], alignments: [unicode.Align]) -> List<Text>
   unicode.format_table(rows, alignments).lines().map(line => "  {line.trim_end()}")
 }
 
+pub fn Tutor.options(edit self, shape: Shape, player: Color) -> List<Option> {
+  strategy.ranked_options(edit @solver, shape, player)
+}
+
+pub fn Tutor.sum_text(edit self, shape: Shape) -> Text { worth_text(@solver.appraise(shape)) }
+
+// Explains how a scrap gets its worth.
+pub fn Tutor.derivation(edit self, scrap: Shape) -> Text {
+  opening = "Scrap {names.of_scrap(scrap)} has {scrap.size().with_noun("stitch", "stitches")}"
+  if not solver.is_small(scrap) {
+    return "{opening}, and I solve only up to {solver.max_solved_stitches}. Solving overlapping "
+      + "strips of {solver.strip_columns} columns puts it at {@sum_text(scrap)}."
+  }
+
+  blue = @options(scrap, :blue)
+  red = @options(scrap, :red)
+  rule = if blue.is_empty() or red.is_empty() {
+    "one more than that"
+  } else {
+    "the simplest number between those"
+  }
+
+  "{opening}. {best_pull_text("Blue", blue)} {best_pull_text("Red", red)} "
+    + "The scrap is worth {rule}: {@sum_text(scrap)}."
+}
+
+fn best_pull_text(player_name: Str, options: [Option]) -> Text {
+  best = options.first() else return "{player_name} has no pull in it."
+  "{player_name}'s best pull, {names.of_stitch(best.stitch)}, leaves {worth_text(best.leaves)}."
+}
+
 // Lists each scrap's worth, and their sum if there's more than one.
 pub fn Tutor.scrap_table(edit self, shape: Shape) -> List<Text> {
   var rows: List<List<Text>> = [["Scrap", "Stitches", "Spare moves"]]

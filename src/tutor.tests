@@ -12,7 +12,7 @@ fn scraps_in(drawing: Str) -> Text {
 fn advice(drawing: Str, player: Color) -> Text {
   sample = drawn(drawing)
   var tutor = Tutor(sample.pattern)
-  options = strategy.ranked_options(edit tutor.solver, sample.shape, player)
+  options = tutor.options(sample.shape, player)
   ([reasoning(player, options)] + tutor.option_table(sample.shape, player, options)).join("\n")
 }
 
@@ -62,4 +62,23 @@ test "the tutor says when a certain win was preferred to a better estimate" {
   lines = advice(large, :blue).lines()
   expect lines[0].contains("a6 is the best that doesn't rest on an estimate")
   expect lines[2] == "  a6    a-f    unknown     39 for blue"
+}
+
+fn derivation_of(drawing: Str) -> Text {
+  sample = drawn(drawing)
+  var tutor = Tutor(sample.pattern)
+  tutor.derivation(sample.pattern.scraps(sample.shape)[0])
+}
+
+test "a scrap's worth is derived from each side's best pull" {
+  expect derivation_of("#xo / o o")
+    == "Scrap a-b has 4 stitches. "
+      + "Blue's best pull, a1, leaves 1 for red. Red's best pull, a2, leaves 1/2 for red. "
+      + "The scrap is worth the simplest number between those: 3/4 for red."
+  expect derivation_of("o")
+    == "Scrap a has 1 stitch. Blue has no pull in it. "
+      + "Red's best pull, a1, leaves 0. The scrap is worth one more than that: 1 for red."
+  expect derivation_of(large)
+    == "Scrap a-f has 42 stitches, and I solve only up to 40. "
+      + "Solving overlapping strips of 4 columns puts it at 42.00 for blue (estimate)."
 }
