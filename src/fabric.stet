@@ -1,6 +1,8 @@
 // Knitted fabric, and how it unravels. A row of stitches is a set of bits, so a run moves down all
 // of its columns at once.
 
+part proofs/fabric
+
 pub const max_rows = 10
 pub const max_columns = 16
 
@@ -44,7 +46,11 @@ pub fn Shape.has(self, stitch: Stitch) -> Bool { has_column(@rows[stitch.row], s
 
 pub fn Shape.add(edit self, stitch: Stitch) { @rows[stitch.row] |= u16(1) << stitch.column }
 
-pub fn Shape.size(self) -> Int { @rows.sum(row => row.count_ones()) }
+pub fn Shape.size(self) -> Int {
+  claim 0 <= result <= max_rows * max_columns
+
+  @rows.sum(row => row.count_ones())
+}
 
 pub fn Shape.is_empty(self) -> Bool { @columns() == 0 }
 
@@ -78,9 +84,18 @@ pub fn Shape.within(self, columns: Columns) -> Shape {
 
 // Lists the stitches in reading order.
 pub fn Shape.stitches(self) -> List<Stitch> {
+  claim every stitch: Stitch { result.has(stitch) == @has(stitch) }
+
   var found = List<Stitch>()
   for row in 0..max_rows {
+    invariant every stitch: Stitch { found.has(stitch) == (@has(stitch) and stitch.row < row) }
+
     for column in 0..max_columns {
+      invariant every stitch: Stitch {
+        found.has(stitch)
+          == (@has(stitch) and (stitch.row < row or stitch.row == row and stitch.column < column))
+      }
+
       if @has(Stitch { row, column }) { found.push(Stitch { row, column }) }
     }
   }
@@ -98,16 +113,81 @@ pub fn Pattern.can_pull(self, shape: Shape, player: Color, stitch: Stitch) -> Bo
 
 // Lists the stitches that a player may pull, in reading order.
 pub fn Pattern.pulls(self, shape: Shape, player: Color) -> List<Stitch> {
+  claim every stitch: Stitch { result.has(stitch) == @can_pull(shape, player, stitch) }
+
   shape.stitches().filter(stitch => @color_of(stitch) == player)
+}
+
+// The rule of the game, a stitch at a time. A stitch hangs from the one above it, from any that a
+// cable crosses that one with, and from whatever those hang from. It counts as hanging from itself.
+pub spec fn Pattern.hangs_from(self, shape: Shape, stitch: Stitch, source: Stitch) -> Bool {
+  decreases stitch.row
+
+  if not shape.has(stitch) { return false }
+  if stitch == source { return true }
+  if stitch.row == 0 { return false }
+  above = Stitch { row: stitch.row - 1, column: stitch.column }
+  if @hangs_from(shape, above, source) { return true }
+  if above.column > 0 {
+    left = Stitch { row: above.row, column: above.column - 1 }
+    if @cables.has(left) and @hangs_from(shape, left, source) { return true }
+  }
+
+  above.column < max_columns - 1
+    and @cables.has(above)
+    and @hangs_from(shape, Stitch { row: above.row, column: above.column + 1 }, source)
 }
 
 // Returns what's left of a shape once a stitch has been pulled.
 pub fn Pattern.pull(self, shape: Shape, stitch: Stitch) -> Shape {
+  // A pull removes exactly the stitches that hang from it, and at least one.
+  claim every other: Stitch {
+    result.has(other) == (shape.has(other) and not @hangs_from(shape, other, stitch))
+  } by {
+    run_is_what_hangs(self, shape, stitch, other.row)
+  }
+
+  claim if shape.has(stitch) { not result.has(stitch) and result.size() < shape.size() }
+
+  // Nothing runs upward or sideways, and no stitch is left dangling under one that fell.
+  claim every other: Stitch {
+    if other.row <= stitch.row and other != stitch { result.has(other) == shape.has(other) }
+  }
+
+  claim every other: Stitch {
+    if other.row > 0 and result.has(other) {
+      above = Stitch { row: other.row - 1, column: other.column }
+      result.has(above) == shape.has(above)
+    }
+  }
+
+  // The same rule a row at a time, which is what other proofs use.
+  claim every row in 0..max_rows {
+    result.rows[row] == shape.rows[row] & ~@run_in(shape, stitch, row)
+  }
+
   var rows = shape.rows, run = u16(1) << stitch.column
   for row in stitch.row..max_rows {
+    invariant every at in 0..max_rows {
+      rows[at]
+        == if at < row { shape.rows[at] & ~@run_in(shape, stitch, at) } else { shape.rows[at] }
+    }
+
+    invariant run
+      == if row == stitch.row {
+        u16(1) << stitch.column
+      } else {
+        forked(@run_in(shape, stitch, row - 1), @cables.rows[row - 1])
+      }
+
     run &= rows[row]
     rows[row] &= ~run
     run = forked(run, @cables.rows[row])
+  }
+
+  prove every row in 0..max_rows { rows[row].count_ones() <= shape.rows[row].count_ones() }
+  prove if shape.has(stitch) {
+    rows[stitch.row].count_ones() < shape.rows[stitch.row].count_ones()
   }
 
   Shape { rows }

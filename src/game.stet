@@ -19,6 +19,9 @@ pub fn Game.new(pattern: Pattern, shape: Shape) -> Game {
 
 // Whoever has nothing left to pull loses.
 pub fn Game.winner(self) -> Color? {
+  claim (result is none) == any stitch: Stitch { @solver.pattern.can_pull(@shape, @turn, stitch) }
+  claim result != @turn
+
   if @solver.pattern.pulls(@shape, @turn).is_empty() { @turn.other() } else { none }
 }
 
@@ -31,6 +34,14 @@ pub fn Game.refusal(self, stitch: Stitch) -> Refusal? {
 
 // Makes the player's pull.
 pub fn Game.pull(edit self, stitch: Stitch) {
+  claim succeeds == (old @turn == :blue and @solver.pattern.can_pull(old @shape, :blue, stitch))
+  claim if succeeds {
+    @shape == @solver.pattern.pull(old @shape, stitch) and @turn == :red
+  }
+
+  claim if fails { identical(self, old self) }
+  claim @solver.pattern == old @solver.pattern
+
   if @refusal(stitch) is some(reason) { fail reason }
   @shape = @solver.pattern.pull(@shape, stitch)
   @turn = :red
