@@ -57,7 +57,7 @@ pub fn Shape.is_empty(self) -> Bool { @columns() == 0 }
 // Returns the columns that have any stitches.
 pub fn Shape.columns(self) -> Columns {
   var columns: Columns = 0
-  for row in @rows { columns |= row }
+  for row in 0..max_rows { columns |= @rows[row] }
   columns
 }
 
@@ -77,6 +77,8 @@ pub fn Shape.without(self, other: Shape) -> Shape {
 
 // Returns the part of the shape that's in these columns.
 pub fn Shape.within(self, columns: Columns) -> Shape {
+  claim every row in 0..max_rows { result.rows[row] == @rows[row] & columns }
+
   var rows = @rows
   for row in 0..max_rows { rows[row] &= columns }
   Shape { rows }
@@ -209,21 +211,33 @@ pub fn Pattern.ties_below(self, shape: Shape, row: Row) -> Columns {
 
 // Returns the columns that are tied to the next one on their right.
 fn Pattern.ties(self, shape: Shape) -> Columns {
+  claim every row in 0..max_rows { @ties_below(shape, row) & ~result == 0 }
+
   var ties: Columns = 0
-  for row in 0..max_rows { ties |= @ties_below(shape, row) }
+  for row in 0..max_rows {
+    invariant every done in 0..row { @ties_below(shape, done) & ~ties == 0 }
+
+    ties |= @ties_below(shape, row)
+  }
+
   ties
+}
+
+// No cable ties any of these columns to one of the others.
+pub spec fn Pattern.is_loose(self, shape: Shape, columns: Columns) -> Bool {
+  every row in 0..max_rows { @ties_below(shape, row) & (columns ^ (columns >> 1)) == 0 }
 }
 
 // Returns a shape's leftmost scrap, and the rest of it. A scrap is a group of columns that cables
 // tie together, so no pull in one scrap touches another.
 pub fn Pattern.split(self, shape: Shape) -> (Shape, Shape) {
-  columns = through_first_scrap(shape.columns(), @ties(shape))
+  columns = @through_first_scrap(shape)
   (shape.within(columns), shape.within(~columns))
 }
 
 // Returns every column up to and including the first that has stitches and no tie on its right.
-fn through_first_scrap(occupied: Columns, ties: Columns) -> Columns {
-  ends = occupied & ~ties
+pub fn Pattern.through_first_scrap(self, shape: Shape) -> Columns {
+  ends = shape.columns() & ~@ties(shape)
   ends ^ (ends -% 1)
 }
 

@@ -35,3 +35,156 @@ proof fn run_is_what_hangs(pattern: Pattern, shape: Shape, source: Stitch, row: 
 
   if row > 0 { run_is_what_hangs(pattern, shape, source, row - 1) }
 }
+
+// Each stitch is either within some columns or outside them.
+pub proof fn sizes_add_up(shape: Shape, columns: Columns) {
+  claim shape.within(columns).size() + shape.within(~columns).size() == shape.size()
+
+  prove every row in 0..max_rows {
+    (shape.rows[row] & columns).count_ones() + (shape.rows[row] & ~columns).count_ones()
+      == shape.rows[row].count_ones()
+  }
+}
+
+pub proof fn has_within(shape: Shape, columns: Columns, stitch: Stitch) {
+  claim shape.within(columns).has(stitch)
+    == (shape.has(stitch) and has_column(columns, stitch.column))
+  claim has_column(~columns, stitch.column) != has_column(columns, stitch.column)
+}
+
+pub proof fn the_rest_is_loose(pattern: Pattern, shape: Shape, columns: Columns) {
+  require pattern.is_loose(shape, columns)
+  claim pattern.is_loose(shape, ~columns)
+  claim ~~columns == columns
+}
+
+proof fn fork_stays_within(
+  run: Columns,
+  upper: Columns,
+  lower: Columns,
+  cables: Columns,
+  columns: Columns,
+) {
+  require run & ~(upper & columns) == 0
+  require cables & ((upper & (lower >> 1)) | ((upper >> 1) & lower)) & (columns ^ (columns >> 1))
+    == 0
+  claim lower & forked(run, cables) == lower & columns & forked(run, cables) by bits
+}
+
+proof fn run_stays_within(
+  pattern: Pattern,
+  shape: Shape,
+  columns: Columns,
+  source: Stitch,
+  row: Row,
+) {
+  require pattern.is_loose(shape, columns), has_column(columns, source.column)
+  decreases row
+  claim pattern.run_in(shape, source, row) & ~(shape.rows[row] & columns) == 0
+  claim pattern.run_in(shape.within(columns), source, row) == pattern.run_in(shape, source, row)
+
+  if row > source.row {
+    run_stays_within(pattern, shape, columns, source, row - 1)
+    prove pattern.ties_below(shape, row - 1) & (columns ^ (columns >> 1)) == 0
+    fork_stays_within(
+      pattern.run_in(shape, source, row - 1),
+      shape.rows[row - 1],
+      shape.rows[row],
+      pattern.cables.rows[row - 1],
+      columns,
+    )
+  }
+}
+
+pub spec fn Shape.is_part_of(self, whole: Shape) -> Bool {
+  every row in 0..max_rows { @rows[row] & ~whole.rows[row] == 0 }
+}
+
+pub proof fn a_pull_adds_nothing(pattern: Pattern, shape: Shape, stitch: Stitch) {
+  claim pattern.pull(shape, stitch).is_part_of(shape)
+}
+
+proof fn a_part_has_no_new_ties(pattern: Pattern, part: Shape, whole: Shape, row: Row) {
+  require part.is_part_of(whole)
+  claim pattern.ties_below(part, row) & ~pattern.ties_below(whole, row) == 0
+
+  prove part.rows[row] & ~whole.rows[row] == 0
+
+  if row < max_rows - 1 { prove part.rows[row + 1] & ~whole.rows[row + 1] == 0 }
+}
+
+proof fn same_rows(a: Shape, b: Shape) {
+  require every row in 0..max_rows { a.rows[row] == b.rows[row] }
+  claim a == b
+}
+
+// A pull in loose columns does what it would do if they were alone, and leaves the rest as it was.
+pub proof fn a_pull_stays_within(pattern: Pattern, shape: Shape, columns: Columns, stitch: Stitch) {
+  require pattern.is_loose(shape, columns), has_column(columns, stitch.column)
+  claim pattern.pull(shape, stitch).within(columns) == pattern.pull(shape.within(columns), stitch)
+  claim pattern.pull(shape, stitch).within(~columns) == shape.within(~columns)
+  claim pattern.is_loose(pattern.pull(shape, stitch), columns)
+
+  spec left = pattern.pull(shape, stitch)
+  prove every row in 0..max_rows {
+    left.within(columns).rows[row] == pattern.pull(shape.within(columns), stitch).rows[row]
+      and left.within(~columns).rows[row] == shape.within(~columns).rows[row]
+  } by {
+    run_stays_within(pattern, shape, columns, stitch, row)
+  }
+
+  same_rows(left.within(columns), pattern.pull(shape.within(columns), stitch))
+  same_rows(left.within(~columns), shape.within(~columns))
+  a_pull_adds_nothing(pattern, shape, stitch)
+  prove every row in 0..max_rows {
+    pattern.ties_below(left, row) & (columns ^ (columns >> 1)) == 0
+  } by {
+    a_part_has_no_new_ties(pattern, left, shape, row)
+    prove pattern.ties_below(shape, row) & (columns ^ (columns >> 1)) == 0
+  }
+}
+
+proof fn ties_join_stitches(pattern: Pattern, shape: Shape) {
+  claim pattern.ties(shape) & ~(shape.columns() & (shape.columns() >> 1)) == 0 by bits
+}
+
+pub proof fn the_first_scrap_is_loose(pattern: Pattern, shape: Shape) {
+  claim pattern.is_loose(shape, pattern.through_first_scrap(shape))
+
+  spec columns = pattern.through_first_scrap(shape)
+  ties_join_stitches(pattern, shape)
+  prove pattern.ties(shape) & (columns ^ (columns >> 1)) == 0
+  prove every row in 0..max_rows {
+    pattern.ties_below(shape, row) & (columns ^ (columns >> 1)) == 0
+  } by {
+    prove pattern.ties_below(shape, row) & ~pattern.ties(shape) == 0
+  }
+}
+
+proof fn columns_within(shape: Shape, columns: Columns) {
+  claim shape.within(columns).columns() == shape.columns() & columns
+}
+
+pub proof fn empty_means_no_stitch(shape: Shape) {
+  claim shape.is_empty() == (shape.size() == 0)
+  claim if shape.is_empty() {
+    every stitch: Stitch { not shape.has(stitch) }
+  }
+
+  prove shape.is_empty() == every row in 0..max_rows { shape.rows[row] == 0 }
+  prove every row in 0..max_rows {
+    (shape.rows[row] == 0) == (shape.rows[row].count_ones() == 0)
+  }
+}
+
+pub proof fn splitting_makes_progress(pattern: Pattern, shape: Shape) {
+  require not shape.is_empty()
+  claim pattern.split(shape).1.size() < shape.size()
+
+  spec columns = pattern.through_first_scrap(shape)
+  ties_join_stitches(pattern, shape)
+  prove shape.columns() & columns != 0
+  columns_within(shape, columns)
+  empty_means_no_stitch(shape.within(columns))
+  sizes_add_up(shape, columns)
+}
