@@ -1,0 +1,207 @@
+// The game theory that the solver rests on. None of this runs. It defines who can force a win and
+// what an exact worth is, and proves that worths add up and that their sign names the winner.
+import ./fabric { Color, Columns, Pattern, Shape, Stitch }
+import ./worth { grain, has_simpler_below, max_worth, whole_move }
+
+// The player who pulls next can force a win if some pull of theirs leaves the other player unable
+// to. So a player with nothing to pull can't.
+pub spec fn can_force_win(pattern: Pattern, shape: Shape, mover: Color) -> Bool {
+  decreases shape.size()
+
+  any stitch: Stitch {
+    pattern.can_pull(shape, mover, stitch)
+      and not can_force_win(pattern, pattern.pull(shape, stitch), mover.other())
+  }
+}
+
+// A worth from one player's side.
+pub spec fn favor(player: Color, value: Int) -> Int {
+  if player is :blue { value } else { -value }
+}
+
+// Conway's rule: a shape is worth the simplest number that's above whatever blue's pulls leave, and
+// below whatever red's pulls leave. So every pull costs its player something, and each simpler
+// number nearby is ruled out by a pull that costs no more than the gap to it.
+pub spec fn is_worth(pattern: Pattern, shape: Shape, value: Int) -> Bool {
+  decreases (shape.size(), 2)
+
+  value.abs() <= shape.size() * whole_move
+    and (every stitch: Stitch {
+      if shape.has(stitch) { costs_up_to(pattern, shape, value, stitch, 2 * max_worth) }
+    })
+    and every player: Color {
+      if has_simpler_below(favor(player, value)) { has_cheap_pull(pattern, shape, value, player) }
+    }
+}
+
+pub spec fn has_cheap_pull(pattern: Pattern, shape: Shape, value: Int, player: Color) -> Bool {
+  decreases (shape.size(), 1)
+
+  any stitch: Stitch {
+    pattern.color_of(stitch) == player and costs_up_to(pattern, shape, value, stitch, grain(value))
+  }
+}
+
+// If a shape is worth `value`, this pull costs its player something, but no more than `most`.
+pub spec fn costs_up_to(
+  pattern: Pattern,
+  shape: Shape,
+  value: Int,
+  stitch: Stitch,
+  most: Int,
+) -> Bool {
+  decreases (shape.size(), 0)
+
+  shape.has(stitch) and any left in -max_worth..=max_worth {
+    is_worth(pattern, pattern.pull(shape, stitch), left)
+      and 0 < favor(pattern.color_of(stitch), value - left) <= most
+  }
+}
+
+// Whoever is ahead wins, and at zero whoever pulls next loses.
+pub proof fn the_sign_names_the_winner(pattern: Pattern, shape: Shape, value: Int, mover: Color) {
+  require is_worth(pattern, shape, value)
+  decreases shape.size()
+  claim can_force_win(pattern, shape, mover) == (favor(mover, value) > 0)
+
+  worth.grain_is_at_most_the_worth(value)
+  prove every stitch: Stitch {
+    every left in -max_worth..=max_worth {
+      if shape.has(stitch) and is_worth(pattern, pattern.pull(shape, stitch), left) {
+        can_force_win(pattern, pattern.pull(shape, stitch), mover.other())
+          == (favor(mover, left) < 0)
+      }
+    }
+  } by {
+    the_sign_names_the_winner(pattern, pattern.pull(shape, stitch), left, mover.other())
+  }
+}
+
+pub proof fn nothing_is_worth_zero(pattern: Pattern, shape: Shape) {
+  require shape.is_empty()
+  claim is_worth(pattern, shape, 0)
+
+  fabric.empty_means_no_stitch(shape)
+  worth.grain_is_at_most_the_worth(0)
+}
+
+// Parts that no cable ties together are worth their sum.
+pub proof fn worths_add_up(
+  pattern: Pattern,
+  shape: Shape,
+  columns: Columns,
+  inside: Int,
+  outside: Int,
+) {
+  require pattern.is_loose(shape, columns)
+  require is_worth(pattern, shape.within(columns), inside)
+  require is_worth(pattern, shape.within(~columns), outside)
+  decreases (shape.size(), 2)
+  claim is_worth(pattern, shape, inside + outside)
+
+  spec sum = inside + outside
+  fabric.sizes_add_up(shape, columns)
+  fabric.the_rest_is_loose(pattern, shape, columns)
+  worth.a_sum_is_no_finer(inside, outside)
+  prove every stitch: Stitch {
+    if shape.has(stitch) { costs_up_to(pattern, shape, sum, stitch, 2 * max_worth) }
+  } by {
+    fabric.has_within(shape, columns, stitch)
+    if fabric.has_column(columns, stitch.column) {
+      a_pull_costs_the_same(
+        pattern,
+        shape,
+        columns,
+        inside,
+        outside,
+        stitch,
+        2 * max_worth,
+        2 * max_worth,
+      )
+    } else {
+      a_pull_costs_the_same(
+        pattern,
+        shape,
+        ~columns,
+        outside,
+        inside,
+        stitch,
+        2 * max_worth,
+        2 * max_worth,
+      )
+    }
+  }
+
+  // The pull that rules out a simpler sum comes from the finer part, or else from one that's ahead.
+  prove every player: Color {
+    if has_simpler_below(favor(player, sum)) { has_cheap_pull(pattern, shape, sum, player) }
+  } by {
+    if grain(inside) <= grain(outside) and has_simpler_below(favor(player, inside)) {
+      a_cheap_pull_stays_cheap(pattern, shape, columns, inside, outside, player)
+    } else {
+      a_cheap_pull_stays_cheap(pattern, shape, ~columns, outside, inside, player)
+    }
+  }
+}
+
+proof fn a_cheap_pull_stays_cheap(
+  pattern: Pattern,
+  shape: Shape,
+  columns: Columns,
+  inside: Int,
+  outside: Int,
+  player: Color,
+) {
+  require pattern.is_loose(shape, columns)
+  require has_cheap_pull(pattern, shape.within(columns), inside, player)
+  require is_worth(pattern, shape.within(~columns), outside)
+  require grain(inside) <= grain(inside + outside)
+  decreases (shape.size(), 1)
+  claim has_cheap_pull(pattern, shape, inside + outside, player)
+
+  prove every stitch: Stitch {
+    if costs_up_to(pattern, shape.within(columns), inside, stitch, grain(inside)) {
+      shape.has(stitch)
+        and costs_up_to(pattern, shape, inside + outside, stitch, grain(inside + outside))
+    }
+  } by {
+    a_pull_costs_the_same(
+      pattern,
+      shape,
+      columns,
+      inside,
+      outside,
+      stitch,
+      grain(inside),
+      grain(inside + outside),
+    )
+  }
+}
+
+proof fn a_pull_costs_the_same(
+  pattern: Pattern,
+  shape: Shape,
+  columns: Columns,
+  inside: Int,
+  outside: Int,
+  stitch: Stitch,
+  most: Int,
+  limit: Int,
+) {
+  require pattern.is_loose(shape, columns), most <= limit
+  require costs_up_to(pattern, shape.within(columns), inside, stitch, most)
+  require is_worth(pattern, shape.within(~columns), outside)
+  decreases (shape.size(), 0)
+  claim costs_up_to(pattern, shape, inside + outside, stitch, limit)
+
+  fabric.has_within(shape, columns, stitch)
+  fabric.a_pull_stays_within(pattern, shape, columns, stitch)
+  prove every left in -max_worth..=max_worth {
+    if is_worth(pattern, pattern.pull(shape.within(columns), stitch), left) {
+      is_worth(pattern, pattern.pull(shape, stitch), left + outside)
+        and (left + outside).abs() <= max_worth
+    }
+  } by {
+    worths_add_up(pattern, pattern.pull(shape, stitch), columns, left, outside)
+  }
+}
