@@ -211,11 +211,17 @@ pub fn Pattern.ties_below(self, shape: Shape, row: Row) -> Columns {
 
 // Returns the columns that are tied to the next one on their right.
 fn Pattern.ties(self, shape: Shape) -> Columns {
-  claim every row in 0..max_rows { @ties_below(shape, row) & ~result == 0 }
+  claim @ties_are_among(shape, max_rows, result)
+  claim every other: Columns {
+    if @ties_are_among(shape, max_rows, other) { result & ~other == 0 }
+  }
 
   var ties: Columns = 0
   for row in 0..max_rows {
-    invariant every done in 0..row { @ties_below(shape, done) & ~ties == 0 }
+    invariant @ties_are_among(shape, row, ties)
+    invariant every other: Columns {
+      if @ties_are_among(shape, max_rows, other) { ties & ~other == 0 }
+    }
 
     ties |= @ties_below(shape, row)
   }

@@ -1,6 +1,6 @@
 // A game between the player, who is blue and pulls first, and the computer, which is red.
 import ./fabric { Color, Pattern, Shape, Stitch }
-import ./solver { Appraisal, BestPulls, Solver }
+import ./solver { Solver }
 import ./strategy { Option }
 
 pub type Game {

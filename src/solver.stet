@@ -1,7 +1,10 @@
 // Works out what fabric is worth. A scrap is worth the simplest number between what blue's best
 // pull leaves and what red's best pull leaves, and separate scraps add up.
-import ./fabric { Pattern, Shape }
+import ./fabric { Color, Pattern, Shape, Stitch }
+import ./theory { costs_up_to, favor, is_worth }
 import ./worth { Worth }
+
+part proofs/solver
 
 // The most stitches in a scrap that's small enough to solve. It can't be more than
 // worth.fraction_bits + 1, or a scrap's worth might be too fine to hold.
@@ -14,17 +17,33 @@ pub data Appraisal { worth: Worth, is_exact: Bool }
 
 // The most that a pull by blue can leave, and the least that a pull by red can. Each is none if
 // that color has no stitch.
-pub data BestPulls { blue: Worth?, red: Worth? }
+data BestPulls { blue: Worth?, red: Worth? }
 
 // Remembers every scrap that it has solved, since the same ones come up throughout a game.
 pub type Solver { pub readonly pattern: Pattern, solved: Map<Shape, Worth> }
+  claim every scrap, value in @solved { is_worth(@pattern, scrap, value) }
+  claim every method { @pattern == old @pattern }
 
 pub fn Solver.new(pattern: Pattern) -> Solver { Solver { pattern, solved: Map() } }
 
 pub fn is_small(scrap: Shape) -> Bool { scrap.size() <= max_solved_stitches }
 
+// Every scrap of the shape is small.
+pub spec fn is_solvable(pattern: Pattern, shape: Shape) -> Bool {
+  decreases shape.size()
+
+  if shape.is_empty() { return true }
+  proof fabric.splitting_makes_progress(pattern, shape)
+  (scrap, rest) = pattern.split(shape)
+  scrap.size() <= 40 and is_solvable(pattern, rest)
+}
+
 // Adds up the worths of a shape's scraps. The total is exact only if every scrap is small.
 pub fn Solver.appraise(edit self, shape: Shape) -> Appraisal {
+  claim result.is_exact == is_solvable(@pattern, shape)
+  claim if result.is_exact { is_worth(@pattern, shape, result.worth) }
+
+  proof theory.scraps_add_up(@pattern, shape)
   if shape.is_empty() { return Appraisal { worth: 0, is_exact: true } }
   (scrap, rest) = @pattern.split(shape)
   first = if is_small(scrap) { @solve_scrap(scrap) } else { @estimate(scrap) }
@@ -49,23 +68,44 @@ fn Solver.estimate(edit self, scrap: Shape) -> Worth {
 
 // Returns the exact worth of a shape whose scraps are all small.
 fn Solver.solve(edit self, shape: Shape) -> Worth {
+  claim is_worth(@pattern, shape, result)
+
+  proof theory.scraps_add_up(@pattern, shape)
   if shape.is_empty() { return 0 }
   (scrap, rest) = @pattern.split(shape)
   @solve_scrap(scrap) + @solve(rest)
 }
 
 fn Solver.solve_scrap(edit self, scrap: Shape) -> Worth {
+  claim is_worth(@pattern, scrap, result)
+
   if @solved.get(scrap) is some(known) { return known }
   best = @best_pulls(scrap)
   found = worth.simplest_between(best.blue, best.red)
+  proof the_simplest_is_the_worth(@pattern, scrap, best, found)
   @solved[scrap] = found
   found
 }
 
 // Tries every pull in a small scrap.
-pub fn Solver.best_pulls(edit self, scrap: Shape) -> BestPulls {
+fn Solver.best_pulls(edit self, scrap: Shape) -> BestPulls {
+  claim every stitch: Stitch {
+    if scrap.has(stitch) { is_no_better(@pattern, scrap, stitch, result) }
+  }
+
+  claim is_reached(@pattern, scrap, :blue, result.blue)
+    and is_reached(@pattern, scrap, :red, result.red)
+
   var blue: Worth? = none, red: Worth? = none
-  for stitch in scrap.stitches() {
+  stitches = scrap.stitches()
+  for at, stitch in stitches {
+    invariant @pattern == old @pattern
+    invariant every done in stitches[..at] {
+      is_no_better(@pattern, scrap, done, BestPulls { blue, red })
+    }
+
+    invariant is_reached(@pattern, scrap, :blue, blue) and is_reached(@pattern, scrap, :red, red)
+
     left = @solve(@pattern.pull(scrap, stitch))
     match @pattern.color_of(stitch) {
       :blue => blue = max(left, blue else left)

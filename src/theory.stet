@@ -77,16 +77,27 @@ pub proof fn the_sign_names_the_winner(pattern: Pattern, shape: Shape, value: In
   }
 }
 
-pub proof fn nothing_is_worth_zero(pattern: Pattern, shape: Shape) {
-  require shape.is_empty()
-  claim is_worth(pattern, shape, 0)
+// Nothing is worth zero, and anything else is worth its first scrap plus the rest.
+pub proof fn scraps_add_up(pattern: Pattern, shape: Shape) {
+  spec parts = pattern.split(shape)
+  claim if shape.is_empty() { is_worth(pattern, shape, 0) }
+  claim every first: Int {
+    every others: Int {
+      if is_worth(pattern, parts.0, first) and is_worth(pattern, parts.1, others) {
+        is_worth(pattern, shape, first + others)
+      }
+    }
+  } by {
+    worths_add_up(pattern, shape, pattern.through_first_scrap(shape), first, others)
+  }
 
   fabric.empty_means_no_stitch(shape)
+  fabric.the_first_scrap_is_loose(pattern, shape)
   worth.grain_is_at_most_the_worth(0)
 }
 
 // Parts that no cable ties together are worth their sum.
-pub proof fn worths_add_up(
+proof fn worths_add_up(
   pattern: Pattern,
   shape: Shape,
   columns: Columns,

@@ -18,6 +18,8 @@ pub fn Tutor.new(pattern: Pattern) -> Tutor { Tutor { solver: Solver(pattern) } 
 // Says how many spare moves something is worth, and whose they are. Every worth that the tutor
 // prints goes through here, so an estimate can't pass for exact.
 fn worth_text(appraisal: Appraisal) -> Text {
+  claim appraisal.is_exact or result.ends_with(" (estimate)")
+
   side = match appraisal.worth.sign() {
     1 => " for blue"
     -1 => " for red"

@@ -144,8 +144,22 @@ pub proof fn a_pull_stays_within(pattern: Pattern, shape: Shape, columns: Column
   }
 }
 
+// Every tie in the rows above `end` starts in one of these columns.
+spec fn Pattern.ties_are_among(self, shape: Shape, end: Int, columns: Columns) -> Bool {
+  every row in 0..max_rows { row >= end or @ties_below(shape, row) & ~columns == 0 }
+}
+
 proof fn ties_join_stitches(pattern: Pattern, shape: Shape) {
-  claim pattern.ties(shape) & ~(shape.columns() & (shape.columns() >> 1)) == 0 by bits
+  claim pattern.ties(shape) & ~(shape.columns() & (shape.columns() >> 1)) == 0
+
+  spec pairs = shape.columns() & (shape.columns() >> 1)
+  columns_cover_each_row(shape)
+  prove every row in 0..max_rows { pattern.ties_below(shape, row) & ~pairs == 0 } by {
+    prove shape.rows[row] & ~shape.columns() == 0
+    if row < max_rows - 1 { prove shape.rows[row + 1] & ~shape.columns() == 0 }
+  }
+
+  prove pattern.ties_are_among(shape, max_rows, pairs)
 }
 
 pub proof fn the_first_scrap_is_loose(pattern: Pattern, shape: Shape) {
@@ -187,4 +201,40 @@ pub proof fn splitting_makes_progress(pattern: Pattern, shape: Shape) {
   columns_within(shape, columns)
   empty_means_no_stitch(shape.within(columns))
   sizes_add_up(shape, columns)
+}
+
+proof fn a_part_has_no_new_columns(pattern: Pattern, part: Shape, whole: Shape) {
+  require part.is_part_of(whole)
+  claim part.columns() & ~whole.columns() == 0 by bits
+  claim pattern.ties(part) & ~pattern.ties(whole) == 0
+
+  prove pattern.ties_are_among(part, max_rows, pattern.ties(whole)) by {
+    prove every row in 0..max_rows {
+      pattern.ties_below(part, row) & ~pattern.ties(whole) == 0
+    } by {
+      a_part_has_no_new_ties(pattern, part, whole, row)
+      prove pattern.ties_below(whole, row) & ~pattern.ties(whole) == 0
+    }
+  }
+}
+
+proof fn columns_cover_each_row(shape: Shape) {
+  claim every row in 0..max_rows { shape.rows[row] & ~shape.columns() == 0 } by bits
+}
+
+// A part either misses the whole's first scrap, or has its own first scrap inside that one.
+pub proof fn first_scraps_nest(pattern: Pattern, part: Shape, whole: Shape) {
+  require part.is_part_of(whole), not part.is_empty()
+  claim not whole.is_empty()
+  claim pattern.split(part).1.is_part_of(whole)
+  claim part.is_part_of(pattern.split(whole).1)
+    or pattern.split(part).0.is_part_of(pattern.split(whole).0)
+
+  spec inner = pattern.through_first_scrap(part)
+  spec outer = pattern.through_first_scrap(whole)
+  a_part_has_no_new_columns(pattern, part, whole)
+  ties_join_stitches(pattern, part)
+  ties_join_stitches(pattern, whole)
+  columns_cover_each_row(part)
+  prove part.columns() & outer == 0 or inner & ~outer == 0
 }
