@@ -1,7 +1,8 @@
 // A game between the player, who is blue and pulls first, and the computer, which is red.
 import ./fabric { Color, Pattern, Shape, Stitch }
-import ./solver { Solver }
+import ./solver { Solver, is_solvable }
 import ./strategy { Option }
+import ./theory { can_force_win }
 
 pub type Game {
   pub readonly solver: Solver,
@@ -9,11 +10,22 @@ pub type Game {
   pub readonly turn: Color,
   pub readonly has_declared_win: Bool,  // The computer has said that its win is certain.
 }
+  // A declared win is one that the computer can force, and that it can see all the way to.
+  claim if @has_declared_win {
+    is_solvable(@solver.pattern, @shape)
+      and can_force_win(@solver.pattern, @shape, @turn) == (@turn == :red)
+  }
+
+  // A declaration is never taken back.
+  claim every method { @has_declared_win or not old @has_declared_win }
+  claim every method { @solver.pattern == old @solver.pattern }
 
 // Why the player can't pull a stitch.
 pub type Refusal = out_of_turn | missing | wrong_color
 
 pub fn Game.new(pattern: Pattern, shape: Shape) -> Game {
+  claim result.solver.pattern == pattern and result.shape == shape and result.turn == :blue
+
   Game { solver: Solver(pattern), shape, turn: :blue, has_declared_win: false }
 }
 
@@ -21,6 +33,9 @@ pub fn Game.new(pattern: Pattern, shape: Shape) -> Game {
 pub fn Game.winner(self) -> Color? {
   claim (result is none) == any stitch: Stitch { @solver.pattern.can_pull(@shape, @turn, stitch) }
   claim result != @turn
+
+  // A win that the computer declares certain is never lost.
+  claim if @has_declared_win { result != :blue }
 
   if @solver.pattern.pulls(@shape, @turn).is_empty() { @turn.other() } else { none }
 }
@@ -40,9 +55,9 @@ pub fn Game.pull(edit self, stitch: Stitch) {
   }
 
   claim if fails { identical(self, old self) }
-  claim @solver.pattern == old @solver.pattern
 
   if @refusal(stitch) is some(reason) { fail reason }
+  proof solver.stays_solvable(@solver.pattern, @shape, stitch)
   @shape = @solver.pattern.pull(@shape, stitch)
   @turn = :red
 }
@@ -50,8 +65,34 @@ pub fn Game.pull(edit self, stitch: Stitch) {
 // Makes the computer's pull, and returns the options that it weighed, with its choice first. If
 // it's not the computer's turn, or it has nothing to pull, there are none and nothing changes.
 pub fn Game.reply(edit self) -> List<Option> {
+  claim result.is_empty()
+    == not (old @turn == :red
+      and any stitch: Stitch { @solver.pattern.can_pull(old @shape, :red, stitch) })
+  claim if result.first() is some(best) {
+    @solver.pattern.can_pull(old @shape, :red, best.stitch)
+      and @shape == @solver.pattern.pull(old @shape, best.stitch)
+      and @turn == :blue
+  } else {
+    @shape == old @shape and @turn == old @turn
+  }
+
+  // Once every scrap is small, the computer finds and declares any win that it can force.
+  claim if old @turn == :red
+      and is_solvable(@solver.pattern, old @shape)
+      and can_force_win(@solver.pattern, old @shape, :red) {
+    @has_declared_win
+  }
+
   if @turn is not :red { return [] }
-  options = @options()
+  options = strategy.ranked_options(edit @solver, @shape, :red)
+  prove every stitch: Stitch {
+    if is_solvable(@solver.pattern, @shape) {
+      is_solvable(@solver.pattern, @solver.pattern.pull(@shape, stitch))
+    }
+  } by {
+    solver.stays_solvable(@solver.pattern, @shape, stitch)
+  }
+
   if options.first() is some(best) {
     @shape = @solver.pattern.pull(@shape, best.stitch)
     @turn = :blue
@@ -59,9 +100,4 @@ pub fn Game.reply(edit self) -> List<Option> {
   }
 
   options
-}
-
-// Lists the pulls of whoever is next, best first.
-pub fn Game.options(edit self) -> List<Option> {
-  strategy.ranked_options(edit @solver, @shape, @turn)
 }

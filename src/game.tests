@@ -61,9 +61,10 @@ test "on a full sweater, a declared win stays certain to the end" {
   seed = each(0..4)
   sweater = knitting.knit(seed, :child, 0)
   var game = Game(sweater.pattern, sweater.shape), rng = random.new(seed)
+  var coach = Solver(sweater.pattern)
   while game.winner() is none {
     // The player blunders until the computer declares, and then plays as well as possible.
-    options = game.options()
+    options = strategy.ranked_options(edit coach, game.shape, :blue)
     game.pull(options[if game.has_declared_win { 0 } else { rng.below(options.size) }].stitch)
     replies = game.reply()
     if game.has_declared_win { expect replies[0].is_certain_win(:red) }

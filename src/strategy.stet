@@ -1,6 +1,7 @@
 // Chooses a pull, by comparing what each one would leave.
 import ./fabric { Color, Pattern, Shape, Stitch }
-import ./solver { Appraisal, Solver }
+import ./solver { Appraisal, Solver, is_solvable }
+import ./theory { can_force_win }
 import ./worth { Worth }
 
 // A pull that a player could make, and what the fabric would be worth afterward.
@@ -16,12 +17,62 @@ pub fn Option.is_certain_win(self, player: Color) -> Bool {
   @leaves.is_exact and lead(player, @leaves.worth) >= 0
 }
 
+// After this pull every scrap is small, and the other player can't force a win.
+pub spec fn is_known_to_win(pattern: Pattern, shape: Shape, player: Color, stitch: Stitch) -> Bool {
+  left = pattern.pull(shape, stitch)
+  is_solvable(pattern, left) and not can_force_win(pattern, left, player.other())
+}
+
+fn weigh(edit solver: Solver, shape: Shape, stitch: Stitch) -> Option {
+  claim solver.pattern == old solver.pattern and result.stitch == stitch
+  claim every player: Color {
+    result.is_certain_win(player) == is_known_to_win(solver.pattern, shape, player, stitch)
+  }
+
+  left = solver.pattern.pull(shape, stitch)
+  leaves = solver.appraise(left)
+  prove every mover: Color {
+    if leaves.is_exact {
+      can_force_win(solver.pattern, left, mover) == (theory.favor(mover, leaves.worth) > 0)
+    }
+  } by {
+    theory.the_sign_names_the_winner(solver.pattern, left, leaves.worth, mover)
+  }
+
+  Option { stitch, leaves }
+}
+
 // Lists all of a player's pulls, best first. A certain win comes before any estimate, however good
 // that looks. Of two pulls that are otherwise equal, the lower one comes first.
 pub fn ranked_options(edit solver: Solver, shape: Shape, player: Color) -> List<Option> {
+  spec pattern = old solver.pattern
+  claim solver.pattern == pattern
+  claim every option in result {
+    pattern.can_pull(shape, player, option.stitch)
+      and option.is_certain_win(player) == is_known_to_win(pattern, shape, player, option.stitch)
+  }
+
+  claim every stitch: Stitch {
+    if pattern.can_pull(shape, player, stitch) {
+      any option in result { option.stitch == stitch }
+    }
+  }
+
+  claim every option in result {
+    if option.is_certain_win(player) { result[0].is_certain_win(player) }
+  }
+
   var options = List<Option>()
-  for stitch in solver.pattern.pulls(shape, player) {
-    options.push(Option { stitch, leaves: solver.appraise(solver.pattern.pull(shape, stitch)) })
+  stitches = solver.pattern.pulls(shape, player)
+  for at, stitch in stitches {
+    invariant solver.pattern == pattern and options.size == at
+    invariant every done in 0..at {
+      options[done].stitch == stitches[done]
+        and options[done].is_certain_win(player)
+          == is_known_to_win(pattern, shape, player, stitches[done])
+    }
+
+    options.push(weigh(edit solver, shape, stitch))
   }
 
   options.sort_by(option => {

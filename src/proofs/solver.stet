@@ -52,7 +52,7 @@ proof fn a_part_is_no_larger(part: Shape, whole: Shape) {
 }
 
 // Scraps only shrink and fall apart, so once they're all small they stay small.
-pub proof fn parts_stay_solvable(pattern: Pattern, part: Shape, whole: Shape) {
+proof fn parts_stay_solvable(pattern: Pattern, part: Shape, whole: Shape) {
   require part.is_part_of(whole), is_solvable(pattern, whole)
   decreases part.size() + whole.size()
   claim is_solvable(pattern, part)
@@ -66,5 +66,12 @@ pub proof fn parts_stay_solvable(pattern: Pattern, part: Shape, whole: Shape) {
   } else {
     a_part_is_no_larger(pattern.split(part).0, pattern.split(whole).0)
     parts_stay_solvable(pattern, pattern.split(part).1, whole)
+  }
+}
+
+pub proof fn stays_solvable(pattern: Pattern, shape: Shape, stitch: Stitch) {
+  claim if is_solvable(pattern, shape) { is_solvable(pattern, pattern.pull(shape, stitch)) } by {
+    fabric.a_pull_adds_nothing(pattern, shape, stitch)
+    parts_stay_solvable(pattern, pattern.pull(shape, stitch), shape)
   }
 }
