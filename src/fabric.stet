@@ -90,8 +90,6 @@ pub fn Shape.stitches(self) -> List<Stitch> {
 
   var found = List<Stitch>()
   for row in 0..max_rows {
-    invariant every stitch: Stitch { found.has(stitch) == (@has(stitch) and stitch.row < row) }
-
     for column in 0..max_columns {
       invariant every stitch: Stitch {
         found.has(stitch)

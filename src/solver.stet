@@ -99,12 +99,9 @@ fn Solver.best_pulls(edit self, scrap: Shape) -> BestPulls {
   var blue: Worth? = none, red: Worth? = none
   stitches = scrap.stitches()
   for at, stitch in stitches {
-    invariant @pattern == old @pattern
     invariant every done in stitches[..at] {
       is_no_better(@pattern, scrap, done, BestPulls { blue, red })
     }
-
-    invariant is_reached(@pattern, scrap, :blue, blue) and is_reached(@pattern, scrap, :red, red)
 
     left = @solve(@pattern.pull(scrap, stitch))
     match @pattern.color_of(stitch) {

@@ -92,8 +92,9 @@ pub proof fn scraps_add_up(pattern: Pattern, shape: Shape) {
   }
 
   fabric.empty_means_no_stitch(shape)
+
+  // This is what lets worths_add_up apply to the place where the shape is split.
   fabric.the_first_scrap_is_loose(pattern, shape)
-  worth.grain_is_at_most_the_worth(0)
 }
 
 // Parts that no cable ties together are worth their sum.
@@ -117,7 +118,6 @@ proof fn worths_add_up(
   prove every stitch: Stitch {
     if shape.has(stitch) { costs_up_to(pattern, shape, sum, stitch, 2 * max_worth) }
   } by {
-    fabric.has_within(shape, columns, stitch)
     if fabric.has_column(columns, stitch.column) {
       a_pull_costs_the_same(
         pattern,

@@ -65,7 +65,6 @@ fn simplest_above(low: Worth, high: Worth?) -> Worth {
       high is some(ceiling) and ceiling <= (low | (2 * step - 1)) + 1
     }
 
-    proof next_multiple(low, step)
     next = (low | (step - 1)) + 1
     if high is none or high is some(ceiling) and next < ceiling { return next }
     step /= 2

@@ -7,30 +7,11 @@ spec fn Pattern.run_in(self, shape: Shape, source: Stitch, row: Row) -> Columns 
   shape.rows[row] & forked(@run_in(shape, source, row - 1), @cables.rows[row - 1])
 }
 
-proof fn fork_by_column(stitches: Columns, run: Columns, cables: Columns, column: Column) {
-  claim has_column(stitches & forked(run, cables), column)
-    == (has_column(stitches, column)
-      and (has_column(run, column)
-        or column > 0 and has_column(cables, column - 1) and has_column(run, column - 1)
-        or column < max_columns - 1
-          and has_column(cables, column)
-          and has_column(run, column + 1))) by bits
-}
-
 proof fn run_is_what_hangs(pattern: Pattern, shape: Shape, source: Stitch, row: Row) {
   decreases row
   claim every column in 0..max_columns {
     has_column(pattern.run_in(shape, source, row), column)
       == pattern.hangs_from(shape, Stitch { row, column }, source)
-  } by {
-    if row > 0 {
-      fork_by_column(
-        shape.rows[row],
-        pattern.run_in(shape, source, row - 1),
-        pattern.cables.rows[row - 1],
-        column,
-      )
-    }
   }
 
   if row > 0 { run_is_what_hangs(pattern, shape, source, row - 1) }
@@ -85,7 +66,6 @@ proof fn run_stays_within(
 
   if row > source.row {
     run_stays_within(pattern, shape, columns, source, row - 1)
-    prove pattern.ties_below(shape, row - 1) & (columns ^ (columns >> 1)) == 0
     fork_stays_within(
       pattern.run_in(shape, source, row - 1),
       shape.rows[row - 1],
@@ -107,15 +87,6 @@ pub proof fn a_pull_adds_nothing(pattern: Pattern, shape: Shape, stitch: Stitch)
 proof fn a_part_has_no_new_ties(pattern: Pattern, part: Shape, whole: Shape, row: Row) {
   require part.is_part_of(whole)
   claim pattern.ties_below(part, row) & ~pattern.ties_below(whole, row) == 0
-
-  prove part.rows[row] & ~whole.rows[row] == 0
-
-  if row < max_rows - 1 { prove part.rows[row + 1] & ~whole.rows[row + 1] == 0 }
-}
-
-proof fn same_rows(a: Shape, b: Shape) {
-  require every row in 0..max_rows { a.rows[row] == b.rows[row] }
-  claim a == b
 }
 
 // A pull in loose columns does what it would do if they were alone, and leaves the rest as it was.
@@ -133,14 +104,11 @@ pub proof fn a_pull_stays_within(pattern: Pattern, shape: Shape, columns: Column
     run_stays_within(pattern, shape, columns, stitch, row)
   }
 
-  same_rows(left.within(columns), pattern.pull(shape.within(columns), stitch))
-  same_rows(left.within(~columns), shape.within(~columns))
   a_pull_adds_nothing(pattern, shape, stitch)
   prove every row in 0..max_rows {
     pattern.ties_below(left, row) & (columns ^ (columns >> 1)) == 0
   } by {
     a_part_has_no_new_ties(pattern, left, shape, row)
-    prove pattern.ties_below(shape, row) & (columns ^ (columns >> 1)) == 0
   }
 }
 
@@ -153,26 +121,12 @@ proof fn ties_join_stitches(pattern: Pattern, shape: Shape) {
   claim pattern.ties(shape) & ~(shape.columns() & (shape.columns() >> 1)) == 0
 
   spec pairs = shape.columns() & (shape.columns() >> 1)
-  columns_cover_each_row(shape)
-  prove every row in 0..max_rows { pattern.ties_below(shape, row) & ~pairs == 0 } by {
-    prove shape.rows[row] & ~shape.columns() == 0
-    if row < max_rows - 1 { prove shape.rows[row + 1] & ~shape.columns() == 0 }
-  }
 
   prove pattern.ties_are_among(shape, max_rows, pairs)
 }
 
 pub proof fn the_first_scrap_is_loose(pattern: Pattern, shape: Shape) {
   claim pattern.is_loose(shape, pattern.through_first_scrap(shape))
-
-  spec columns = pattern.through_first_scrap(shape)
-  ties_join_stitches(pattern, shape)
-  prove pattern.ties(shape) & (columns ^ (columns >> 1)) == 0
-  prove every row in 0..max_rows {
-    pattern.ties_below(shape, row) & (columns ^ (columns >> 1)) == 0
-  } by {
-    prove pattern.ties_below(shape, row) & ~pattern.ties(shape) == 0
-  }
 }
 
 proof fn columns_within(shape: Shape, columns: Columns) {
@@ -196,8 +150,6 @@ pub proof fn splitting_makes_progress(pattern: Pattern, shape: Shape) {
   claim pattern.split(shape).1.size() < shape.size()
 
   spec columns = pattern.through_first_scrap(shape)
-  ties_join_stitches(pattern, shape)
-  prove shape.columns() & columns != 0
   columns_within(shape, columns)
   empty_means_no_stitch(shape.within(columns))
   sizes_add_up(shape, columns)
@@ -213,7 +165,6 @@ proof fn a_part_has_no_new_columns(pattern: Pattern, part: Shape, whole: Shape) 
       pattern.ties_below(part, row) & ~pattern.ties(whole) == 0
     } by {
       a_part_has_no_new_ties(pattern, part, whole, row)
-      prove pattern.ties_below(whole, row) & ~pattern.ties(whole) == 0
     }
   }
 }
@@ -234,7 +185,6 @@ pub proof fn first_scraps_nest(pattern: Pattern, part: Shape, whole: Shape) {
   spec outer = pattern.through_first_scrap(whole)
   a_part_has_no_new_columns(pattern, part, whole)
   ties_join_stitches(pattern, part)
-  ties_join_stitches(pattern, whole)
   columns_cover_each_row(part)
   prove part.columns() & outer == 0 or inner & ~outer == 0
 }

@@ -27,16 +27,9 @@ proof fn the_simplest_is_the_worth(pattern: Pattern, scrap: Shape, best: BestPul
   require value == worth.simplest_between(best.blue, best.red)
   claim is_worth(pattern, scrap, value)
 
-  prove if best.blue is some(left) { left.abs() <= (scrap.size() - 1) * worth.whole_move }
-  prove if best.red is some(left) { left.abs() <= (scrap.size() - 1) * worth.whole_move }
   prove value.abs() <= scrap.size() * worth.whole_move
 
   worth.grain_ignores_sign(value)
-  prove every stitch: Stitch {
-    if scrap.has(stitch) {
-      costs_up_to(pattern, scrap, value, stitch, 2 * worth.max_worth)
-    }
-  }
 
   prove if worth.has_simpler_below(value) { theory.has_cheap_pull(pattern, scrap, value, :blue) }
   prove if worth.has_simpler_below(-value) { theory.has_cheap_pull(pattern, scrap, value, :red) }
@@ -60,7 +53,6 @@ proof fn parts_stay_solvable(pattern: Pattern, part: Shape, whole: Shape) {
   if part.is_empty() { return }
   fabric.first_scraps_nest(pattern, part, whole)
   fabric.splitting_makes_progress(pattern, part)
-  fabric.splitting_makes_progress(pattern, whole)
   if part.is_part_of(pattern.split(whole).1) {
     parts_stay_solvable(pattern, part, pattern.split(whole).1)
   } else {
@@ -71,7 +63,6 @@ proof fn parts_stay_solvable(pattern: Pattern, part: Shape, whole: Shape) {
 
 pub proof fn stays_solvable(pattern: Pattern, shape: Shape, stitch: Stitch) {
   claim if is_solvable(pattern, shape) { is_solvable(pattern, pattern.pull(shape, stitch)) } by {
-    fabric.a_pull_adds_nothing(pattern, shape, stitch)
     parts_stay_solvable(pattern, pattern.pull(shape, stitch), shape)
   }
 }

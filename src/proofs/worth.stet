@@ -1,15 +1,5 @@
 part of worth
 
-proof fn next_multiple(low: Worth, step: Int) {
-  require 0 <= low <= max_worth, 0 < step <= whole_move, step & (step - 1) == 0
-
-  spec next = (low | (step - 1)) + 1
-  claim next - step <= low < next by bits
-  claim grain(next) >= step by bits
-  claim (low | (2 * step - 1)) + 1 <= next + step by bits
-  claim (step / 2) & (step / 2 - 1) == 0 by bits
-}
-
 pub proof fn grain_ignores_sign(worth: Worth) {
   about grain(-worth)
 
