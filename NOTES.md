@@ -17,3 +17,18 @@
    estimate.
 5. A win that the computer declares certain is never lost.
 6. The same seed, size and edge always knit the same sweater.
+
+## Other rules
+- The player always pulls first, and a pull can't be undone.
+- The sweater starts with the player ahead by the edge plus 1/4 to 3/4 of a move. On the child and
+  adult sizes that's an estimate, so now and then an edge of 0 is really a loss.
+- The computer prefers a certain win to any estimate. Otherwise it leaves the best sum that it can,
+  and of equal pulls it takes the lowest, and then the leftmost.
+- The computer declares a certain win once, even if the tutor is off. It never resigns.
+- The tutor gives a pull's cost as "unknown" in a scrap that's too large to solve.
+- A cable is drawn only while it still ties two columns together.
+- A line that isn't a command or a legal pull costs no turn. Case and extra spaces don't matter, and
+  an empty line draws the sweater again.
+- The end of the input is the same as `quit`. The exit code is 0 whoever wins, and 2 for a bad option
+  or input that can't be read.
+- Stitches are colored only on a terminal, and not if NO_COLOR is set.

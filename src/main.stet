@@ -14,7 +14,7 @@ const random_seeds = 1_000_000
 data Options {
   seed: Int?,          // which sweater to knit, or else a random one
   size: Fit = :child,  // how large the sweater is
-  edge: Edge = 1,      // your head start in spare moves, from 0 to 3
+  edge: Edge = 1,      // your head start in spare moves
 }
 
 Options is cli.Cli { size as "--size" }

@@ -36,3 +36,49 @@ test "each line is answered before the next is read" with scenarios {
     expect process.wait_for_exit(1s) == 0
   })
 }
+
+// A change to this sweater means that the seeds which players have shared no longer work.
+test "a round on a known seed, as in README.md" with scenarios {
+  expected = """
+    Pull a Loose Thread (--seed 3 --size baby --edge 1)
+    You are blue (#), and the computer is red (o). Type help for the rules.
+
+         a  b  c  d  e  f  g  h
+        ________\\______/________
+      1  #><#  o><#  o><#  o><o
+      2  #  #><o  #  o  o><#  o
+      3     #  #  o><o  o  #
+      4     #  o  #  o  #  #
+        [----------------------]
+
+      Scrap  Stitches  Spare moves
+      a-h          28  1 23/64 for blue
+
+    Your pull?
+    You pull f4.
+    Red pulls c4.
+    Tutor: Of red's 13 pulls, none leaves it a better sum than c4. The sum is
+    exact and favors blue, so after that blue can force a win.
+      Pull  Scrap  Costs red  Leaves a sum of
+      c4    a-h    1/32       1 3/8 for blue
+      f3    a-h    1/32       1 3/8 for blue
+      e4    a-h    1/16       1 13/32 for blue
+
+         a  b  c  d  e  f  g  h
+        ________\\______/________
+      1  #><#  o><#  o><#  o><o
+      2  #  #><o  #  o  o><#  o
+      3     #  #  o><o  o  #
+      4     #  ~  #  o  ~  #
+        [----------------------]
+
+      Scrap  Stitches  Spare moves
+      a-h          26  1 3/8 for blue
+
+    Your pull?
+    You put the sweater down.
+    """
+  with_tool(() => {
+    expect run_command("--seed 3 --size baby", input: "f4\nquit\n").stdout == expected + "\n"
+  })
+}

@@ -1,18 +1,31 @@
 #!/bin/sh
-# Plays whole games through the built program, $PROGRAM.
+# Plays whole games of every size and edge through the built program, $PROGRAM.
 set -eu
 
-# Names every stitch from the hem up, so the player always pulls the lowest blue one.
+# Names every stitch from the hem up, so the player always pulls the lowest blue one. Each is also
+# tried and asked about.
 hem_first() {
   for row in 10 9 8 7 6 5 4 3 2 1; do
-    for column in a b c d e f g h i j k l m n o p; do echo "$column$row"; done
+    for column in a b c d e f g h i j k l m n o p; do
+      printf 'try %s\nwhy %s\nhint\n%s\n' "$column$row" "$column" "$column$row"
+    done
   done
 }
 
-hem_first > pulls
+hem_first > hem_first
+printf 'finish\n' > finish
+
 for size in baby child adult; do
-  "$PROGRAM" --seed 1 --size $size < pulls > out
-  tail -n 1 out | grep -q 'nothing left to pull'
+  for edge in 0 1 2 3; do
+    for player in hem_first finish; do
+      game="--seed $edge --size $size --edge $edge"
+      "$PROGRAM" $game < $player > out
+      ending='nothing left to pull'
+      if grep -q 'my win is certain' out; then ending='Red wins'; fi
+      tail -n 1 out | grep -q "$ending" || { echo "$game < $player: expected '$ending'"; exit 1; }
+      if grep '.\{81\}' out; then echo "$game < $player: that line is too wide"; exit 1; fi
+    done
+  done
 done
 
 "$PROGRAM" --help | grep -q usage
