@@ -22,7 +22,7 @@ pub data Sweater { pattern: Pattern, shape: Shape }
 // A random sweater often favors one side by several moves, and plays itself. So this dyes one of
 // the leading side's stitches the other color, until blue has the right edge as far as the solver
 // can tell.
-pub fn knit(seed: Int, fit: Fit, edge: Edge) -> Sweater {
+pub fn knit(seed: Int, fit: Fit, edge: Edge) -> Sweater uses nothing {
   var rng = random.new(seed)
   lengths = fit.half + fit.half.reversed()
   shape = outline(lengths)
