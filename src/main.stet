@@ -5,8 +5,6 @@ import terminal
 import ./knitting { Edge, Fit }
 import ./session { Session }
 
-const program = "thread"
-
 // A seed that the program picks is short enough to type again.
 const random_seeds = 1_000_000
 
@@ -24,7 +22,7 @@ fn print_lines(lines: [Text]) {
 }
 
 fn main() -> u8 {
-  options = cli.read<Options>(program) catch e { return cli.report(e) }
+  options = cli.read<Options>("thread") catch e { return cli.report(e) }
   seed = options.seed else Random.below(random_seeds)
   Console.print("Pull a Loose Thread (--seed {seed} --size {options.size} --edge {options.edge})")
 
@@ -34,7 +32,7 @@ fn main() -> u8 {
 
   var input = io.stdin()
   while not session.is_over() {
-    line = input.read_line() catch e { return io.report(2, "{program}: {e}") }
+    line = input.read_line() catch e { return io.report(2, "thread: {e}") }
     print_lines(session.respond(line else "quit"))
   }
 

@@ -37,6 +37,59 @@ test "each line is answered before the next is read" with scenarios {
   })
 }
 
+const short_game = "--seed 3 --size baby"
+const short_game_input = "try b3\nf4\nquit\n"
+
+// Returns what the short game shows on a terminal, with these environment variables.
+fn on_terminal(variables: Str) -> Text {
+  process = start_command("{variables} {short_game}", has_terminal: true)
+  process.type_text(short_game_input)
+  expect process.wait_for_exit(1s) == 0
+  process.terminal_output().replace("\r\n", "\n")
+}
+
+fn through_pipe(variables: Str) -> Text {
+  run_command("{variables} {short_game}", input: short_game_input).stdout
+}
+
+test "a terminal gets the same text as a pipe, with every stitch in its color" with scenarios {
+  with_tool(() => {
+    colored =
+      on_terminal(each("TERM=xterm", "TERM=xterm-256color", "TERM=xterm COLORTERM=truecolor"))
+    plain = colored.replace("\u{1b}[94m#\u{1b}[0m", "#").replace("\u{1b}[91mo\u{1b}[0m", "o")
+    expect plain == through_pipe("")
+    expect colored.count("\u{1b}[94m#") == plain.count("#")
+    expect colored.contains("\u{1b}[91mo")
+  })
+}
+
+test "there are no colors if NO_COLOR is set, or in a pipe" with scenarios {
+  with_tool(() => {
+    variables = each("TERM=xterm", "TERM=xterm-256color COLORTERM=truecolor")
+    expect not through_pipe(variables).contains("\u{1b}")
+    expect on_terminal("NO_COLOR=1 {variables}") == through_pipe(variables)
+  })
+}
+
+test "the options choose the sweater, which is a child's with an edge of 1 by default"
+    with scenarios {
+  with_tool(() => {
+    expect run_command("--seed 5").stdout == run_command("--seed 5 --size child --edge 1").stdout
+    expect run_command("--seed 5 --edge 2").stdout.contains("68  2.69 for blue (estimate)")
+  })
+}
+
+test "the game ends with its result, and exits with 0 whoever wins" with scenarios {
+  (input, ending) = each(
+    ("finish\nhelp\n", "Red has nothing left to pull. You win!\n"),
+    ("a1\nb1\nd1\nfinish\nhelp\n", "You have nothing left to pull. Red wins.\n"),
+  )
+  with_tool(() => {
+    result = run_command("--seed 3 --size baby", input: input)
+    expect result.exit_code == 0 and result.stdout.ends_with(ending)
+  })
+}
+
 // A change to this sweater means that the seeds which players have shared no longer work.
 test "a round on a known seed, as in README.md" with scenarios {
   expected = """

@@ -29,3 +29,8 @@ for size in baby child adult; do
 done
 
 "$PROGRAM" --help | grep -q usage
+
+# Input that can't be read, here a folder, exits with 2.
+code=0
+"$PROGRAM" --seed 1 --size baby < . > out 2> error || code=$?
+[ $code = 2 ] && grep -q '^thread: ' error || { echo "unreadable input: exit $code"; cat error; exit 1; }
