@@ -25,13 +25,33 @@ test "the player wins when red has nothing to pull" {
   expect session.is_over()
 }
 
-test "red declares a certain win once, and then wins" {
+test "red declares a certain win once, even if the tutor is off, and then wins" {
   var session = session_on("# # o o")
+  if each(false, true) { _ = session.respond("tutor") }
   expect session.respond("a1").has("Red declares: my win is certain.")
   last_round = session.respond("b1")
   expect not last_round.has("Red declares: my win is certain.")
   expect last_round.last() == "You have nothing left to pull. Red wins."
   expect session.is_over()
+}
+
+test "red declares nothing on an estimate, however far ahead it looks" {
+  // Two red scraps of 42 stitches, so one is still too large after any pull.
+  var session = session_on(
+    "oxo oxo oxo oxo oxo oxo # # / o oxo oxo o o oxo oxo o / "
+      + "o o o o o o o o o o o o / ".repeat(5)
+  )
+  round = session.respond("m1")
+  expect round.any(line => line.starts_with("  Sum") and line.ends_with(" for red (estimate)"))
+  expect not round.any(line => line.contains("declares"))
+}
+
+test "try labels its sum an estimate just when it would leave a scrap of over 40 stitches" {
+  var session = session_on("#x# #x# #x# / # #x# #x# # / " + "# # # # # # / ".repeat(5))
+  expect session.respond("try a7")
+    .has("Pulling a7 would take 1 stitch, and leave a sum of 41.00 for blue (estimate).")
+  expect session.respond("try a6")
+    .has("Pulling a6 would take 2 stitches, and leave a sum of 40 for blue.")
 }
 
 test "any line gets a prompt or an ending" (line: List<u8>) {
