@@ -38,3 +38,28 @@ test "the certain wins are just the pulls that beat every reply" (seed: Int, pla
   expect (options.first() is some(best) and best.is_certain_win(player))
     == referee.mover_wins(sample.shape, player)
 }
+
+test "of equal pulls, the lowest comes first, and then the leftmost" {
+  options = options_in("o o o / . o o", :red)
+  expect options.first_items(3).map(option => (option.stitch.row, option.stitch.column))
+    == [(1, 1), (1, 2), (0, 0)]
+}
+
+test "with no certain win, the pull that leaves the best sum comes first" {
+  // Two scraps of 42 stitches, so every sum is an estimate.
+  large =
+    "#xo ox# #xo ox# #xo ox# / o #xo #x# o # oxo #x# o / " + "# o o # o # o # # o # o / ".repeat(5)
+  (drawing, player): (Text, Color) =
+    each((large, :blue), (large, :red), ("#x# o # / o o # #", :red))
+  sample = drawn(drawing)
+  var judge = Solver(sample.pattern)
+  options = ranked_options(edit judge, sample.shape, player)
+  expect not options[0].is_certain_win(player)
+  var sums = List<Worth>()
+  for option in options {
+    sums.push(judge.appraise(sample.pattern.pull(sample.shape, option.stitch)).worth)
+  }
+
+  expect (if player is :red { sums } else { sums.reversed() }).is_sorted()
+  expect sums.first() != sums.last()
+}

@@ -7,6 +7,7 @@ import ./names
 import ./samples { random_sample }
 import ./session { Session }
 import ./solver { Solver }
+import ./worth
 
 const declaration = "Red declares: my win is certain."
 
@@ -48,9 +49,10 @@ fn leading_stitch(text: Str) -> Stitch? {
 type Watcher {
   pattern: Pattern,
   shape: Shape,
-  judge: Solver,  // It's asked only for exact worths, which are proved.
+  judge: Solver,  // Its exact worths are proved. It's never asked whether one is exact.
   turn: Color = :blue,
   has_declared_win: Bool = false,
+  is_tutor_on: Bool = true,
 }
 
 // Returns who can force a win if the fabric is left to this player, unless a scrap is too large.
@@ -93,6 +95,79 @@ fn Watcher.last_line(self) -> Text {
   }
 }
 
+// Checks that a text ends with the shape's worth, labeled an estimate just if it has a large scrap.
+fn Watcher.check_worth(edit self, text: Str, shape: Shape) {
+  value = @judge.appraise(shape).worth
+  side = if value > 0 { " for blue" } else if value < 0 { " for red" } else { "" }
+  expected = if has_large_scrap(@pattern, shape) {
+    "{worth.decimal_text(value)}{side} (estimate)"
+  } else {
+    "{worth.fraction_text(value)}{side}"
+  }
+
+  expect text.trim_suffix(".").ends_with(" {expected}")
+}
+
+// Returns the rows of the table whose heading starts with these words, if the reply has it.
+fn table_in(reply: [Text], heading: Str) -> List<Text> {
+  top = reply.find_where(line => line.starts_with("  {heading}")) else return []
+  end = reply[top..].find_where(line => not line.starts_with("  "))
+    else panic("a last line follows")
+  reply[top + 1..top + end].map(line => line.trim())
+}
+
+fn Watcher.check_scrap_table(edit self, rows: [Text]) {
+  var unlisted = @shape
+  for row in rows {
+    if row.starts_with("Sum") {
+      @check_worth(row, @shape)
+      continue
+    }
+
+    leftmost = unlisted.stitches().min_by(stitch => stitch.column) else panic("a scrap is left")
+    scrap = scrap_around(@pattern, @shape, leftmost)
+    expect row.words().list()[..2] == [names.of_scrap(scrap), "{scrap.size()}"]
+    @check_worth(row, scrap)
+    unlisted = unlisted.without(scrap)
+  }
+
+  expect unlisted.is_empty()
+}
+
+// Checks the tutor's comparison of a player's pulls, and whom it says can then force a win.
+fn Watcher.check_advice(edit self, reply: [Text], shape: Shape, player: Color) {
+  rows = table_in(reply, "Pull  Scrap")
+  expect rows.size == min(@pattern.pulls(shape, player).size, 3)
+  for rank, row in rows {
+    stitch = leading_stitch(row) else panic("a row names its stitch")
+    left = @pattern.pull(shape, stitch)
+    expect @pattern.can_pull(shape, player, stitch)
+    expect row.contains("unknown") == (scrap_around(@pattern, shape, stitch).size() > 40)
+    @check_worth(row, left)
+    if rank > 0 { continue }
+    prose = reply.join(" ")
+    winner = @certain_winner(left, player.other())
+    expect prose.contains("blue can force a win") == (winner == :blue)
+    expect prose.contains("red can force a win") == (winner == :red)
+    expect prose.contains("nothing is certain") == (winner is none)
+  }
+}
+
+// Compares the symbols in a reply's picture with a shape.
+fn Watcher.check_picture(self, reply: [Text], shape: Shape) {
+  var blue = Shape.empty(), drawn = Shape.empty()
+  for line in reply {
+    number = line.first_bytes(3).trim().to_int() else continue
+    if not line.starts_with(" ") { continue }
+    for at, symbol in line.bytes[3..] {
+      if symbol is '#' | 'o' { drawn.add(Stitch { row: number - 1, column: at / 3 }) }
+      if symbol == '#' { blue.add(Stitch { row: number - 1, column: at / 3 }) }
+    }
+  }
+
+  expect drawn == shape and blue.stitches() == @pattern.pulls(shape, :blue)
+}
+
 // Types a line, and checks the pulls, the declaration and the ending in the reply.
 fn Watcher.enter(edit self, edit session: Session, line: Str) -> List<Text> {
   reply = session.respond(line)
@@ -103,6 +178,42 @@ fn Watcher.enter(edit self, edit session: Session, line: Str) -> List<Text> {
   reply
 }
 
+// Asks about a stitch and its scrap, and for a hint.
+fn Watcher.ask(edit self, edit session: Session, stitch: Stitch) {
+  before = @shape
+  left = @pattern.pull(before, stitch)
+  preview = @enter(edit session, "try {names.of_stitch(stitch)}")
+  @check_picture(preview, left)
+  @check_worth(preview.join(" ").trim_suffix(" Your pull?"), left)
+
+  derivation = @enter(edit session, "why {names.of_column(stitch.column)}")
+  @check_worth(
+    derivation.join(" ").trim_suffix(" Your pull?"),
+    scrap_around(@pattern, before, stitch),
+  )
+  @check_advice(@enter(edit session, "hint"), before, :blue)
+  expect @shape == before
+}
+
+// Pulls a stitch, which is refused if it's red.
+fn Watcher.pull(edit self, edit session: Session, stitch: Stitch) {
+  before = @shape
+  reply = @enter(edit session, names.of_stitch(stitch))
+  if not @pattern.blue.has(stitch) {
+    expect @shape == before
+    return
+  }
+
+  expect not @shape.has(stitch)
+  @check_picture(reply, @shape)
+  if @is_tutor_on {
+    @check_advice(reply, @pattern.pull(before, stitch), :red)
+    @check_scrap_table(table_in(reply, "Scrap  Stitches"))
+  } else {
+    expect not reply.any(line => line.starts_with("Tutor") or line.contains("Spare moves"))
+  }
+}
+
 // Plays random pulls, with the tutor on or off, and now and then lets the tutor finish.
 fn watch_game(seed: Int, sweater: Sweater) {
   pattern = sweater.pattern
@@ -110,20 +221,18 @@ fn watch_game(seed: Int, sweater: Sweater) {
   var watcher = Watcher { pattern, shape: sweater.shape, judge: Solver(pattern) }
   expect session.greet().last() == watcher.last_line()
   while not session.is_over() {
-    if rng.chance(0.3) { _ = watcher.enter(edit session, "tutor") }
-    before = watcher.shape
-    stitch = rng.choice(before.stitches()) else panic("the game isn't over")
-    name = names.of_stitch(stitch)
+    if rng.chance(0.3) {
+      _ = watcher.enter(edit session, "tutor")
+      watcher.is_tutor_on = not watcher.is_tutor_on
+    }
+
+    stitch = rng.choice(watcher.shape.stitches()) else panic("the game isn't over")
+    watcher.ask(edit session, stitch)
     if rng.chance(0.05) {
       _ = watcher.enter(edit session, "finish")
       expect session.is_over()
     } else {
-      _ = watcher.enter(edit session, name)
-      expect if pattern.blue.has(stitch) {
-        not watcher.shape.has(stitch)
-      } else {
-        watcher.shape == before
-      }
+      watcher.pull(edit session, stitch)
     }
   }
 }
