@@ -58,8 +58,8 @@ These hold for every pattern of colors and cables, and every line of play.
 - The two sides take turns, and each pulls only a stitch of its own color that's still there. Any
   such pull of yours is accepted. The game has a winner just when the side that's next has nothing to
   pull, and that side has lost.
-- A pull in one scrap leaves the others alone, and their worths add up. That a scrap can't be split
-  any further is only tested.
+- A pull in one scrap leaves the others alone, and their worths add up. A scrap can't be split any
+  further: across each line between its columns, some stitch hangs from one on the other side.
 - A scrap of up to 40 stitches gets its exact worth, by Conway's rule of the simplest number. A larger
   one is marked as an estimate, and so is any sum that includes it. The text for such a worth ends
   with "(estimate)".

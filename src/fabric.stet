@@ -232,9 +232,34 @@ pub spec fn Pattern.is_loose(self, shape: Shape, columns: Columns) -> Bool {
   every row in 0..max_rows { @ties_below(shape, row) & (columns ^ (columns >> 1)) == 0 }
 }
 
+// Across the line to the right of this column, some stitch hangs from one on the other side.
+pub spec fn Pattern.hangs_across(self, shape: Shape, line: Column) -> Bool {
+  any stitch: Stitch {
+    any source: Stitch {
+      (stitch.column <= line) != (source.column <= line) and @hangs_from(shape, stitch, source)
+    }
+  }
+}
+
+// The shape can't be split: wherever a line between two columns has stitches on both sides, one
+// hangs across it. This rests on the rule of the game alone, and not on how scraps are found.
+pub spec fn Pattern.is_one_piece(self, shape: Shape) -> Bool {
+  every line in 0..max_columns {
+    if shape.straddles(line) { @hangs_across(shape, line) }
+  }
+}
+
+// There are stitches on both sides of the line to the right of this column.
+pub spec fn Shape.straddles(self, line: Column) -> Bool {
+  (any left: Stitch { @has(left) and left.column <= line })
+    and any right: Stitch { @has(right) and right.column > line }
+}
+
 // Returns a shape's leftmost scrap, and the rest of it. A scrap is a group of columns that cables
 // tie together, so no pull in one scrap touches another.
 pub fn Pattern.split(self, shape: Shape) -> (Shape, Shape) {
+  claim @is_one_piece(result.0) by { the_first_scrap_is_one_piece(self, shape) }
+
   columns = @through_first_scrap(shape)
   (shape.within(columns), shape.within(~columns))
 }

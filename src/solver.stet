@@ -28,14 +28,13 @@ pub fn Solver.new(pattern: Pattern) -> Solver { Solver { pattern, solved: Map() 
 
 pub fn is_small(scrap: Shape) -> Bool { scrap.size() <= max_solved_stitches }
 
-// Every scrap of the shape is small.
+// Every scrap of the shape is small: no part of it that holds together has over 40 stitches.
 pub spec fn is_solvable(pattern: Pattern, shape: Shape) -> Bool {
-  decreases shape.size()
+  opaque
 
-  if shape.is_empty() { return true }
-  proof fabric.splitting_makes_progress(pattern, shape)
-  (scrap, rest) = pattern.split(shape)
-  scrap.size() <= 40 and is_solvable(pattern, rest)
+  every piece: Shape {
+    if piece.is_part_of(shape) and pattern.is_one_piece(piece) { piece.size() <= 40 }
+  }
 }
 
 // Adds up the worths of a shape's scraps. The total is exact only if every scrap is small.
@@ -44,6 +43,7 @@ pub fn Solver.appraise(edit self, shape: Shape) -> Appraisal {
   claim if result.is_exact { is_worth(@pattern, shape, result.worth) }
 
   proof theory.scraps_add_up(@pattern, shape)
+  proof solvable_scrap_by_scrap(@pattern, shape)
   if shape.is_empty() { return Appraisal { worth: 0, is_exact: true } }
   (scrap, rest) = @pattern.split(shape)
   first = if is_small(scrap) { @solve_scrap(scrap) } else { @estimate(scrap) }

@@ -173,18 +173,171 @@ proof fn columns_cover_each_row(shape: Shape) {
   claim every row in 0..max_rows { shape.rows[row] & ~shape.columns() == 0 } by bits
 }
 
-// A part either misses the whole's first scrap, or has its own first scrap inside that one.
-pub proof fn first_scraps_nest(pattern: Pattern, part: Shape, whole: Shape) {
-  require part.is_part_of(whole), not part.is_empty()
-  claim not whole.is_empty()
-  claim pattern.split(part).1.is_part_of(whole)
-  claim part.is_part_of(pattern.split(whole).1)
-    or pattern.split(part).0.is_part_of(pattern.split(whole).0)
+// The columns up to and including this one.
+spec fn through(line: Column) -> Columns { u16((2 << line) - 1) }
 
-  spec inner = pattern.through_first_scrap(part)
-  spec outer = pattern.through_first_scrap(whole)
-  a_part_has_no_new_columns(pattern, part, whole)
-  ties_join_stitches(pattern, part)
-  columns_cover_each_row(part)
-  prove part.columns() & outer == 0 or inner & ~outer == 0
+proof fn a_tie_hangs_across(pattern: Pattern, shape: Shape, row: Row, line: Column) {
+  require has_column(pattern.ties_below(shape, row), line)
+  claim pattern.hangs_across(shape, line)
+
+  prove row < max_rows - 1 and line < max_columns - 1
+
+  spec upper_left = Stitch { row, column: line }
+  spec upper_right = Stitch { row, column: line + 1 }
+  spec lower_left = Stitch { row: row + 1, column: line }
+  spec lower_right = Stitch { row: row + 1, column: line + 1 }
+  prove pattern.cables.has(upper_left)
+  prove shape.has(upper_left) and shape.has(lower_right)
+    or shape.has(upper_right) and shape.has(lower_left)
+  prove if shape.has(upper_left) { pattern.hangs_from(shape, upper_left, upper_left) }
+  prove if shape.has(upper_right) { pattern.hangs_from(shape, upper_right, upper_right) }
+  prove pattern.hangs_from(shape, lower_right, upper_left)
+    or pattern.hangs_from(shape, lower_left, upper_right)
+}
+
+proof fn only_a_tie_hangs_across(
+  pattern: Pattern,
+  shape: Shape,
+  line: Column,
+  stitch: Stitch,
+  source: Stitch,
+) {
+  require not has_column(pattern.ties(shape), line), pattern.hangs_from(shape, stitch, source)
+  claim (stitch.column <= line) == (source.column <= line)
+
+  spec side = if source.column <= line { through(line) } else { ~through(line) }
+  prove pattern.is_loose(shape, side)
+  prove has_column(side, source.column)
+  run_is_what_hangs(pattern, shape, source, stitch.row)
+  run_stays_within(pattern, shape, side, source, stitch.row)
+  prove has_column(side, stitch.column)
+}
+
+proof fn ties_are_what_hangs_across(pattern: Pattern, shape: Shape, line: Column) {
+  claim has_column(pattern.ties(shape), line) == pattern.hangs_across(shape, line)
+
+  if has_column(pattern.ties(shape), line) {
+    prove not pattern.ties_are_among(shape, max_rows, ~(u16(1) << line))
+    prove every row in 0..max_rows {
+      if has_column(pattern.ties_below(shape, row), line) { pattern.hangs_across(shape, line) }
+    } by {
+      a_tie_hangs_across(pattern, shape, row, line)
+    }
+  } else {
+    prove every stitch: Stitch {
+      every source: Stitch {
+        if pattern.hangs_from(shape, stitch, source) {
+          (stitch.column <= line) == (source.column <= line)
+        }
+      }
+    } by {
+      only_a_tie_hangs_across(pattern, shape, line, stitch, source)
+    }
+  }
+}
+
+pub proof fn columns_are_where_stitches_are(shape: Shape, columns: Columns) {
+  claim (shape.columns() & columns != 0)
+    == any stitch: Stitch { shape.has(stitch) and has_column(columns, stitch.column) }
+
+  columns_cover_each_row(shape)
+  if shape.columns() & columns != 0 {
+    prove any row in 0..max_rows { shape.rows[row] & columns != 0 } by bits
+    prove every row in 0..max_rows {
+      if shape.rows[row] & columns != 0 {
+        any stitch: Stitch { shape.has(stitch) and has_column(columns, stitch.column) }
+      }
+    } by {
+      spec first = Stitch { row, column: (shape.rows[row] & columns).trailing_zeros() }
+      prove shape.has(first) and has_column(columns, first.column)
+    }
+  }
+}
+
+proof fn straddling_by_columns(shape: Shape, line: Column) {
+  claim shape.straddles(line)
+    == (shape.columns() & through(line) != 0 and shape.columns() & ~through(line) != 0)
+
+  columns_are_where_stitches_are(shape, through(line))
+  columns_are_where_stitches_are(shape, ~through(line))
+  prove every column in 0..max_columns {
+    has_column(through(line), column) == (column <= line)
+      and has_column(~through(line), column) == (column > line)
+  }
+}
+
+proof fn ties_stay_within(pattern: Pattern, shape: Shape, columns: Columns) {
+  claim pattern.ties(shape) & columns & (columns >> 1) & ~pattern.ties(shape.within(columns)) == 0
+
+  spec allowed = pattern.ties(shape.within(columns)) | ~(columns & (columns >> 1))
+  prove every row in 0..max_rows {
+    pattern.ties_below(shape.within(columns), row)
+      == pattern.ties_below(shape, row) & columns & (columns >> 1)
+  }
+
+  prove pattern.ties_are_among(shape, max_rows, allowed)
+}
+
+proof fn the_first_scrap_is_tied(present: Columns, ties: Columns, line: Column) {
+  spec ends = present & ~ties
+  spec first = ends ^ (ends -% 1)
+
+  require ties & ~(present & (present >> 1)) == 0
+  require present & first & through(line) != 0, present & first & ~through(line) != 0
+
+  claim has_column(ties & first & (first >> 1), line) by bits
+}
+
+proof fn the_first_scrap_is_one_piece(pattern: Pattern, shape: Shape) {
+  spec columns = pattern.through_first_scrap(shape)
+  spec scrap = shape.within(columns)
+  claim pattern.is_one_piece(scrap)
+
+  columns_within(shape, columns)
+  ties_join_stitches(pattern, shape)
+  ties_stay_within(pattern, shape, columns)
+  prove every line in 0..max_columns {
+    if scrap.straddles(line) { pattern.hangs_across(scrap, line) }
+  } by {
+    straddling_by_columns(scrap, line)
+    the_first_scrap_is_tied(shape.columns(), pattern.ties(shape), line)
+    ties_are_what_hangs_across(pattern, scrap, line)
+  }
+}
+
+// Splitting never cuts through a piece.
+pub proof fn a_piece_is_on_one_side(pattern: Pattern, piece: Shape, whole: Shape) {
+  require piece.is_part_of(whole), pattern.is_one_piece(piece)
+  claim piece.is_part_of(pattern.split(whole).0) or piece.is_part_of(pattern.split(whole).1)
+
+  spec ends = whole.columns() & ~pattern.ties(whole)
+  spec columns = pattern.through_first_scrap(whole)
+  columns_cover_each_row(piece)
+  if ends != 0 {
+    spec line = ends.trailing_zeros()
+    prove columns == through(line) and not has_column(pattern.ties(whole), line)
+    a_part_has_no_new_columns(pattern, piece, whole)
+    ties_are_what_hangs_across(pattern, piece, line)
+    straddling_by_columns(piece, line)
+    prove not piece.straddles(line)
+  }
+
+  prove piece.columns() & columns == 0 or piece.columns() & ~columns == 0
+  if piece.columns() & columns == 0 {
+    prove piece.is_part_of(whole.within(~columns))
+  } else {
+    prove piece.is_part_of(whole.within(columns))
+  }
+}
+
+pub proof fn a_part_is_no_larger(part: Shape, whole: Shape) {
+  require part.is_part_of(whole)
+  claim part.size() <= whole.size()
+
+  prove every row in 0..max_rows { part.rows[row].count_ones() <= whole.rows[row].count_ones() }
+}
+
+pub proof fn a_part_of_a_part(inner: Shape, part: Shape, whole: Shape) {
+  require inner.is_part_of(part), part.is_part_of(whole)
+  claim inner.is_part_of(whole)
 }

@@ -35,34 +35,52 @@ proof fn the_simplest_is_the_worth(pattern: Pattern, scrap: Shape, best: BestPul
   prove if worth.has_simpler_below(-value) { theory.has_cheap_pull(pattern, scrap, value, :red) }
 }
 
-proof fn a_part_is_no_larger(part: Shape, whole: Shape) {
-  require part.is_part_of(whole)
-  claim part.size() <= whole.size()
-
-  prove every row in 0..fabric.max_rows {
-    part.rows[row].count_ones() <= whole.rows[row].count_ones()
-  }
-}
-
 // Scraps only shrink and fall apart, so once they're all small they stay small.
 proof fn parts_stay_solvable(pattern: Pattern, part: Shape, whole: Shape) {
   require part.is_part_of(whole), is_solvable(pattern, whole)
-  decreases part.size() + whole.size()
   claim is_solvable(pattern, part)
 
-  if part.is_empty() { return }
-  fabric.first_scraps_nest(pattern, part, whole)
-  fabric.splitting_makes_progress(pattern, part)
-  if part.is_part_of(pattern.split(whole).1) {
-    parts_stay_solvable(pattern, part, pattern.split(whole).1)
-  } else {
-    a_part_is_no_larger(pattern.split(part).0, pattern.split(whole).0)
-    parts_stay_solvable(pattern, pattern.split(part).1, whole)
+  prove every piece: Shape {
+    if piece.is_part_of(part) { piece.is_part_of(whole) }
+  } by {
+    fabric.a_part_of_a_part(piece, part, whole)
   }
 }
 
 pub proof fn stays_solvable(pattern: Pattern, shape: Shape, stitch: Stitch) {
   claim if is_solvable(pattern, shape) { is_solvable(pattern, pattern.pull(shape, stitch)) } by {
+    fabric.a_pull_adds_nothing(pattern, shape, stitch)
     parts_stay_solvable(pattern, pattern.pull(shape, stitch), shape)
+  }
+}
+
+proof fn small_shapes_are_solvable(pattern: Pattern, shape: Shape) {
+  claim if shape.size() <= 40 { is_solvable(pattern, shape) }
+
+  prove every piece: Shape {
+    if piece.is_part_of(shape) { piece.size() <= shape.size() }
+  } by {
+    fabric.a_part_is_no_larger(piece, shape)
+  }
+}
+
+// Splitting off one scrap at a time finds any piece that's too large, and mistakes nothing for one.
+proof fn solvable_scrap_by_scrap(pattern: Pattern, shape: Shape) {
+  spec scrap = pattern.split(shape).0
+  spec rest = pattern.split(shape).1
+  claim if shape.is_empty() { is_solvable(pattern, shape) }
+  claim is_solvable(pattern, shape) == (scrap.size() <= 40 and is_solvable(pattern, rest))
+
+  fabric.empty_means_no_stitch(shape)
+  small_shapes_are_solvable(pattern, shape)
+  small_shapes_are_solvable(pattern, scrap)
+  prove scrap.is_part_of(shape) and rest.is_part_of(shape)
+  if is_solvable(pattern, shape) { parts_stay_solvable(pattern, rest, shape) }
+  prove every piece: Shape {
+    if piece.is_part_of(shape) and pattern.is_one_piece(piece) {
+      piece.is_part_of(scrap) or piece.is_part_of(rest)
+    }
+  } by {
+    fabric.a_piece_is_on_one_side(pattern, piece, shape)
   }
 }
