@@ -66,8 +66,8 @@ These hold for every pattern of colors and cables, and every line of play.
 - A win that the computer declares certain is never lost, and it's never taken back. Once all scraps
   are small, the computer finds and declares any win that it can force.
 
-The proofs cover the calls that return, and don't rule out a crash. In particular, that some number
-fits between a scrap's best pulls is checked on every call. src/theory.stet defines "exact worth" and
+The proofs cover the calls that return, and don't rule out a crash. But they do show that some
+number always fits between a small scrap's best pulls. src/theory.stet defines "exact worth" and
 "force a win".
 
 ## What's only tested

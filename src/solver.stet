@@ -58,6 +58,8 @@ fn Solver.estimate(edit self, scrap: Shape) -> Worth {
   var total = 0
   for column in 0..fabric.max_columns {
     first = max(column + 1 - strip_columns, 0)
+    proof a_strip_is_small(scrap, first, column + 1)
+    proof a_strip_is_small(scrap, first, column)
     with_column = @solve(scrap.within(fabric.column_range(first, column + 1)))
     without_column = @solve(scrap.within(fabric.column_range(first, column)))
     total += with_column - without_column
@@ -66,21 +68,25 @@ fn Solver.estimate(edit self, scrap: Shape) -> Worth {
   total
 }
 
-// Returns the exact worth of a shape whose scraps are all small.
+// Returns the exact worth of a small shape, which may be in several scraps.
 fn Solver.solve(edit self, shape: Shape) -> Worth {
+  proved require is_small(shape)
   claim is_worth(@pattern, shape, result)
 
   proof theory.scraps_add_up(@pattern, shape)
   if shape.is_empty() { return 0 }
   (scrap, rest) = @pattern.split(shape)
+  proof fabric.sizes_add_up(shape, @pattern.through_first_scrap(shape))
   @solve_scrap(scrap) + @solve(rest)
 }
 
 fn Solver.solve_scrap(edit self, scrap: Shape) -> Worth {
+  proved require is_small(scrap)
   claim is_worth(@pattern, scrap, result)
 
   if @solved.get(scrap) is some(known) { return known }
   best = @best_pulls(scrap)
+  proof the_best_pulls_leave_room(@pattern, scrap, best.blue, best.red)
   found = worth.simplest_between(best.blue, best.red)
   proof the_simplest_is_the_worth(@pattern, scrap, best, found)
   @solved[scrap] = found
@@ -89,6 +95,7 @@ fn Solver.solve_scrap(edit self, scrap: Shape) -> Worth {
 
 // Tries every pull in a small scrap.
 fn Solver.best_pulls(edit self, scrap: Shape) -> BestPulls {
+  proved require is_small(scrap)
   claim every stitch: Stitch {
     if scrap.has(stitch) { is_no_better(@pattern, scrap, stitch, result) }
   }

@@ -77,6 +77,144 @@ pub proof fn the_sign_names_the_winner(pattern: Pattern, shape: Shape, value: In
   }
 }
 
+// A shape has only one exact worth.
+pub proof fn a_worth_is_unique(pattern: Pattern, shape: Shape, a: Int, b: Int) {
+  require is_worth(pattern, shape, a), is_worth(pattern, shape, b)
+  decreases (shape.size(), 1)
+  claim a == b
+
+  if a != b {
+    spec low = min(a, b)
+    spec high = max(a, b)
+    worth.one_is_simpler(low, high)
+    if has_simpler_below(high) and low <= high - grain(high) {
+      a_cheap_pull_fixes_a_worth(pattern, shape, high, low, :blue)
+    } else {
+      a_cheap_pull_fixes_a_worth(pattern, shape, low, high, :red)
+    }
+  }
+}
+
+proof fn a_cheap_pull_fixes_a_worth(
+  pattern: Pattern,
+  shape: Shape,
+  value: Int,
+  other: Int,
+  player: Color,
+) {
+  require has_cheap_pull(pattern, shape, value, player), is_worth(pattern, shape, other)
+  decreases (shape.size(), 0)
+  claim favor(player, value - other) < grain(value)
+
+  prove every stitch: Stitch {
+    every left in -max_worth..=max_worth {
+      if pattern.can_pull(shape, player, stitch)
+          and is_worth(pattern, pattern.pull(shape, stitch), left) {
+        favor(player, other - left) > 0
+      }
+    }
+  } by {
+    prove costs_up_to(pattern, shape, other, stitch, 2 * max_worth)
+    prove every same in -max_worth..=max_worth {
+      if is_worth(pattern, pattern.pull(shape, stitch), same) { same == left }
+    } by {
+      a_worth_is_unique(pattern, pattern.pull(shape, stitch), same, left)
+    }
+  }
+}
+
+// Whatever blue can leave is worth less than whatever red can. That's why every shape is worth a
+// number, and no pull is ever urgent: making both pulls leaves something in between.
+pub proof fn blue_leaves_less_than_red(
+  pattern: Pattern,
+  shape: Shape,
+  blue: Stitch,
+  red: Stitch,
+  low: Int,
+  high: Int,
+) {
+  require pattern.can_pull(shape, :blue, blue), is_worth(pattern, pattern.pull(shape, blue), low)
+  require pattern.can_pull(shape, :red, red), is_worth(pattern, pattern.pull(shape, red), high)
+  claim low < high
+
+  spec after_blue = pattern.pull(shape, blue)
+  spec after_red = pattern.pull(shape, red)
+  spec after_both = pattern.pull(after_blue, red)
+  fabric.pulls_commute(pattern, shape, blue, red)
+  prove after_blue.has(red) or after_red.has(blue)
+  if not after_blue.has(red) {
+    fabric.a_missing_stitch_takes_nothing(pattern, after_blue, red)
+    every_pull_costs(pattern, after_red, high, blue, low)
+  } else if not after_red.has(blue) {
+    fabric.a_missing_stitch_takes_nothing(pattern, after_red, blue)
+    every_pull_costs(pattern, after_blue, low, red, high)
+  } else {
+    prove costs_up_to(pattern, after_blue, low, red, 2 * max_worth)
+    prove every between in -max_worth..=max_worth {
+      if is_worth(pattern, after_both, between) { between < high }
+    } by {
+      every_pull_costs(pattern, after_red, high, blue, between)
+    }
+  }
+}
+
+proof fn every_pull_costs(pattern: Pattern, shape: Shape, value: Int, stitch: Stitch, left: Int) {
+  require is_worth(pattern, shape, value), shape.has(stitch)
+  require is_worth(pattern, pattern.pull(shape, stitch), left)
+  claim favor(pattern.color_of(stitch), value - left) > 0
+
+  prove costs_up_to(pattern, shape, value, stitch, 2 * max_worth)
+  prove every same in -max_worth..=max_worth {
+    if is_worth(pattern, pattern.pull(shape, stitch), same) { same == left }
+  } by {
+    a_worth_is_unique(pattern, pattern.pull(shape, stitch), same, left)
+  }
+}
+
+// Each stitch can at most halve a worth's grain, so a small scrap's worth fits in a Worth.
+pub proof fn few_stitches_make_a_coarse_worth(
+  pattern: Pattern,
+  shape: Shape,
+  value: Int,
+  most: Int,
+) {
+  require is_worth(pattern, shape, value), shape.size() <= most <= worth.fraction_bits
+  decreases most
+  claim grain(value) >= whole_move >> most
+
+  if grain(value) < whole_move {
+    worth.grain_ignores_sign(value)
+    prove has_cheap_pull(pattern, shape, value, :blue)
+      and has_cheap_pull(pattern, shape, value, :red)
+    prove most > 0
+    spec coarse = whole_move >> (most - 1)
+    prove every stitch: Stitch {
+      every left in -max_worth..=max_worth {
+        if shape.has(stitch) and is_worth(pattern, pattern.pull(shape, stitch), left) {
+          grain(left) >= coarse
+        }
+      }
+    } by {
+      few_stitches_make_a_coarse_worth(pattern, pattern.pull(shape, stitch), left, most - 1)
+    }
+
+    prove every low in -max_worth..=max_worth {
+      every high in -max_worth..=max_worth {
+        if 0 < value - low <= grain(value)
+            and 0 < high - value <= grain(value)
+            and grain(low) >= coarse
+            and grain(high) >= coarse {
+          coarse <= 2 * grain(value)
+        }
+      }
+    } by {
+      worth.a_neighbor_is_nearly_as_fine(low, value, high)
+    }
+
+    prove coarse <= 2 * grain(value)
+  }
+}
+
 // Nothing is worth zero, and anything else is worth its first scrap plus the rest.
 pub proof fn scraps_add_up(pattern: Pattern, shape: Shape) {
   spec parts = pattern.split(shape)

@@ -30,10 +30,19 @@ pub spec fn grain(worth: Worth) -> Int {
 // rules that one out.
 pub spec fn has_simpler_below(worth: Worth) -> Bool { worth > 0 or grain(worth) < whole_move }
 
+// Both limits are worths that fabric could have, and some Worth is strictly between them.
+pub spec fn has_room(low: Worth?, high: Worth?) -> Bool {
+  (low else 0).abs() <= max_worth
+    and (high else 0).abs() <= max_worth
+    and if low is some(floor) and high is some(ceiling) { floor + 1 < ceiling }
+}
+
 // Returns the simplest number that's above `low` and below `high`: the whole number nearest to zero
 // if one fits, and otherwise the fraction with the smallest denominator. A missing limit allows
 // anything.
 pub fn simplest_between(low: Worth?, high: Worth?) -> Worth {
+  proved require has_room(low, high)
+  claim never panics
   claim if low is some(floor) { floor < result }
   claim if high is some(ceiling) { result < ceiling }
   claim if has_simpler_below(result) { low is some(floor) and floor >= result - grain(result) }
@@ -52,6 +61,7 @@ pub fn simplest_between(low: Worth?, high: Worth?) -> Worth {
 // Tries the next whole number, then the next half, the next quarter and so on.
 fn simplest_above(low: Worth, high: Worth?) -> Worth {
   require 0 <= low <= max_worth
+  proved require if high is some(ceiling) { low + 1 < ceiling }
   claim result - grain(result) <= low < result
   claim if high is some(ceiling) { result < ceiling }
   claim if grain(result) < whole_move {
@@ -60,8 +70,8 @@ fn simplest_above(low: Worth, high: Worth?) -> Worth {
 
   var step = whole_move
   while step > 0 {
-    invariant 0 <= step <= whole_move and step & (step - 1) == 0
-    invariant if 0 < step < whole_move {
+    invariant 0 < step <= whole_move and step & (step - 1) == 0
+    invariant if step < whole_move {
       high is some(ceiling) and ceiling <= (low | (2 * step - 1)) + 1
     }
 

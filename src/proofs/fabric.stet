@@ -341,3 +341,60 @@ pub proof fn a_part_of_a_part(inner: Shape, part: Shape, whole: Shape) {
   require inner.is_part_of(part), part.is_part_of(whole)
   claim inner.is_part_of(whole)
 }
+
+proof fn runs_overlap(first: Columns, second: Columns, lower: Columns, cables: Columns) {
+  claim lower & ~(lower & forked(first, cables)) & forked(second & ~first, cables)
+    == lower & forked(second, cables) & ~(lower & forked(first, cables)) by bits
+}
+
+// A second pull takes what it would have taken alone, less what the first has taken already.
+proof fn a_second_run(pattern: Pattern, shape: Shape, first: Stitch, second: Stitch, row: Row) {
+  decreases row
+  claim pattern.run_in(pattern.pull(shape, first), second, row)
+    == pattern.run_in(shape, second, row) & ~pattern.run_in(shape, first, row)
+
+  prove pattern.pull(shape, first).rows[row] == shape.rows[row] & ~pattern.run_in(shape, first, row)
+
+  if row > second.row {
+    a_second_run(pattern, shape, first, second, row - 1)
+    if row > first.row {
+      runs_overlap(
+        pattern.run_in(shape, first, row - 1),
+        pattern.run_in(shape, second, row - 1),
+        shape.rows[row],
+        pattern.cables.rows[row - 1],
+      )
+    } else {
+      prove pattern.run_in(shape, first, row - 1) == 0
+    }
+  }
+}
+
+// Two pulls leave the same in either order, even if one unravels the other's stitch.
+pub proof fn pulls_commute(pattern: Pattern, shape: Shape, a: Stitch, b: Stitch) {
+  spec a_first = pattern.pull(pattern.pull(shape, a), b)
+  spec b_first = pattern.pull(pattern.pull(shape, b), a)
+  claim a_first == b_first
+
+  prove every row in 0..max_rows { a_first.rows[row] == b_first.rows[row] } by {
+    a_second_run(pattern, shape, a, b, row)
+    a_second_run(pattern, shape, b, a, row)
+  }
+}
+
+pub proof fn a_missing_stitch_takes_nothing(pattern: Pattern, shape: Shape, stitch: Stitch) {
+  require not shape.has(stitch)
+  claim pattern.pull(shape, stitch) == shape
+
+  prove every row in 0..max_rows { pattern.pull(shape, stitch).rows[row] == shape.rows[row] } by {
+    no_stitch_no_run(pattern, shape, stitch, row)
+  }
+}
+
+proof fn no_stitch_no_run(pattern: Pattern, shape: Shape, source: Stitch, row: Row) {
+  require not shape.has(source)
+  decreases row
+  claim pattern.run_in(shape, source, row) == 0
+
+  if row > 0 { no_stitch_no_run(pattern, shape, source, row - 1) }
+}

@@ -18,13 +18,48 @@ spec fn is_reached(pattern: Pattern, scrap: Shape, player: Color, best: Worth?) 
   }
 }
 
+// A number fits between the best pulls of every small scrap.
+proof fn the_best_pulls_leave_room(pattern: Pattern, scrap: Shape, low: Worth?, high: Worth?) {
+  require scrap.size() <= max_solved_stitches
+  require is_reached(pattern, scrap, :blue, low), is_reached(pattern, scrap, :red, high)
+  claim worth.has_room(low, high)
+
+  some(floor) = low else return
+  some(ceiling) = high else return
+  prove every blue: Stitch {
+    every red: Stitch {
+      if pattern.can_pull(scrap, :blue, blue)
+          and is_worth(pattern, pattern.pull(scrap, blue), floor)
+          and pattern.can_pull(scrap, :red, red)
+          and is_worth(pattern, pattern.pull(scrap, red), ceiling) {
+        floor + 1 < ceiling
+      }
+    }
+  } by {
+    theory.blue_leaves_less_than_red(pattern, scrap, blue, red, floor, ceiling)
+    theory.few_stitches_make_a_coarse_worth(
+      pattern,
+      pattern.pull(scrap, blue),
+      floor,
+      max_solved_stitches - 1,
+    )
+    theory.few_stitches_make_a_coarse_worth(
+      pattern,
+      pattern.pull(scrap, red),
+      ceiling,
+      max_solved_stitches - 1,
+    )
+    worth.coarse_numbers_leave_room(floor, ceiling)
+  }
+}
+
 proof fn the_simplest_is_the_worth(pattern: Pattern, scrap: Shape, best: BestPulls, value: Worth) {
   require every stitch: Stitch {
     if scrap.has(stitch) { is_no_better(pattern, scrap, stitch, best) }
   }
 
   require is_reached(pattern, scrap, :blue, best.blue), is_reached(pattern, scrap, :red, best.red)
-  require value == worth.simplest_between(best.blue, best.red)
+  require worth.has_room(best.blue, best.red), value == worth.simplest_between(best.blue, best.red)
   claim is_worth(pattern, scrap, value)
 
   prove value.abs() <= scrap.size() * worth.whole_move
@@ -82,5 +117,15 @@ proof fn solvable_scrap_by_scrap(pattern: Pattern, shape: Shape) {
     }
   } by {
     fabric.a_piece_is_on_one_side(pattern, piece, shape)
+  }
+}
+
+proof fn a_strip_is_small(shape: Shape, first: Int, end: Int) {
+  require 0 <= first <= end <= fabric.max_columns, end - first <= strip_columns
+  claim is_small(shape.within(fabric.column_range(first, end)))
+
+  spec columns = fabric.column_range(first, end)
+  prove every row in 0..fabric.max_rows {
+    (shape.rows[row] & columns).count_ones() <= strip_columns
   }
 }
