@@ -65,6 +65,12 @@ pub fn Game.pull(edit self, stitch: Stitch) {
 // Makes the computer's pull, and returns the options that it weighed, with its choice first. If
 // it's not the computer's turn, or it has nothing to pull, there are none and nothing changes.
 pub fn Game.reply(edit self) -> List<Option> {
+  // A crash or a hang would lose a declared win as surely as a bad pull would. The solver's
+  // `decreases` clauses keep it under 300 calls deep, but no claim says that those fit on the
+  // stack.
+  claim never panics except ["deep recursion"]
+  claim terminates
+
   claim result.is_empty()
     == not (old @turn == :red
       and any stitch: Stitch { @solver.pattern.can_pull(old @shape, :red, stitch) })

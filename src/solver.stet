@@ -13,7 +13,13 @@ pub const max_solved_stitches = 40
 // A strip this many columns wide is small, however long it is.
 pub const strip_columns = max_solved_stitches / fabric.max_rows
 
-pub data Appraisal { worth: Worth, is_exact: Bool }
+// Each column of an estimate adds the difference between two exact worths. Real estimates are far
+// below this limit, which only has to rule out overflow.
+const max_estimate = fabric.max_columns * 2 * worth.max_worth
+
+const max_appraisal = fabric.max_rows * fabric.max_columns * max_estimate
+
+pub data Appraisal { worth: Worth, is_exact: Bool } where -max_appraisal <= worth <= max_appraisal
 
 // The most that a pull by blue can leave, and the least that a pull by red can. Each is none if
 // that color has no stitch.
@@ -39,6 +45,8 @@ pub spec fn is_solvable(pattern: Pattern, shape: Shape) -> Bool {
 
 // Adds up the worths of a shape's scraps. The total is exact only if every scrap is small.
 pub fn Solver.appraise(edit self, shape: Shape) -> Appraisal {
+  decreases shape.size()
+  claim result.worth.abs() <= shape.size() * max_estimate
   claim result.is_exact == is_solvable(@pattern, shape)
   claim if result.is_exact { is_worth(@pattern, shape, result.worth) }
 
@@ -46,6 +54,7 @@ pub fn Solver.appraise(edit self, shape: Shape) -> Appraisal {
   proof solvable_scrap_by_scrap(@pattern, shape)
   if shape.is_empty() { return Appraisal { worth: 0, is_exact: true } }
   (scrap, rest) = @pattern.split(shape)
+  proof fabric.splitting_makes_progress(@pattern, shape)
   first = if is_small(scrap) { @solve_scrap(scrap) } else { @estimate(scrap) }
   others = @appraise(rest)
   Appraisal { worth: first + others.worth, is_exact: is_small(scrap) and others.is_exact }
@@ -55,8 +64,12 @@ pub fn Solver.appraise(edit self, shape: Shape) -> Appraisal {
 // what it adds to its nearest neighbors on the left, so only the effects of farther ones are
 // missed.
 fn Solver.estimate(edit self, scrap: Shape) -> Worth {
+  claim result.abs() <= max_estimate
+
   var total = 0
   for column in 0..fabric.max_columns {
+    invariant total.abs() <= column * 2 * worth.max_worth
+
     first = max(column + 1 - strip_columns, 0)
     proof a_strip_is_small(scrap, first, column + 1)
     proof a_strip_is_small(scrap, first, column)
@@ -71,17 +84,20 @@ fn Solver.estimate(edit self, scrap: Shape) -> Worth {
 // Returns the exact worth of a small shape, which may be in several scraps.
 fn Solver.solve(edit self, shape: Shape) -> Worth {
   proved require is_small(shape)
+  decreases 3 * shape.size() + 2
   claim is_worth(@pattern, shape, result)
 
   proof theory.scraps_add_up(@pattern, shape)
   if shape.is_empty() { return 0 }
   (scrap, rest) = @pattern.split(shape)
   proof fabric.sizes_add_up(shape, @pattern.through_first_scrap(shape))
+  proof fabric.splitting_makes_progress(@pattern, shape)
   @solve_scrap(scrap) + @solve(rest)
 }
 
 fn Solver.solve_scrap(edit self, scrap: Shape) -> Worth {
   proved require is_small(scrap)
+  decreases 3 * scrap.size() + 1
   claim is_worth(@pattern, scrap, result)
 
   if @solved.get(scrap) is some(known) { return known }
@@ -96,6 +112,7 @@ fn Solver.solve_scrap(edit self, scrap: Shape) -> Worth {
 // Tries every pull in a small scrap.
 fn Solver.best_pulls(edit self, scrap: Shape) -> BestPulls {
   proved require is_small(scrap)
+  decreases 3 * scrap.size()
   claim every stitch: Stitch {
     if scrap.has(stitch) { is_no_better(@pattern, scrap, stitch, result) }
   }
