@@ -6,10 +6,16 @@ import ./game { Game }
 import ./knitting { Sweater }
 import ./names
 import ./picture
+import ./solver
 import ./strategy { Option }
 import ./tutor { Tutor }
 
 const line_width = 78.0
+
+// The lines that promise or announce a result.
+const declaration = "Red declares: my win is certain."
+const blue_has_won = "Red has nothing left to pull. You win!"
+const red_has_won = "You have nothing left to pull. Red wins."
 
 pub type Session {
   sweater: Sweater,
@@ -20,6 +26,11 @@ pub type Session {
   has_quit: Bool,
   output: List<Text>,
 }
+  // The picture, the game and the tutor are all about the same sweater.
+  claim @game.solver.pattern == @sweater.pattern and @tutor.solver.pattern == @sweater.pattern
+
+  // The game is never swapped for one in which red hasn't declared.
+  claim every method { @game.has_declared_win or not old @game.has_declared_win }
 
 pub fn Session.new(sweater: Sweater, is_colored: Bool) -> Session {
   Session {
@@ -46,6 +57,15 @@ pub fn Session.greet(edit self) -> List<Text> {
 pub fn Session.respond(edit self, line: [u8]) -> List<Text> {
   require not @is_over()
 
+  // Only `quit` ends a game that has no winner.
+  claim @is_over() == (@game.winner() is not none or commands.parse(line) == :quit)
+
+  // Only `finish` and a legal pull cost a turn.
+  claim (@game.shape == old @game.shape and @game.turn == old @game.turn)
+    or commands.parse(line) == :finish
+    or (commands.parse(line) is some(:pull(stitch))
+      and @sweater.pattern.can_pull(old @game.shape, :blue, stitch))
+
   match commands.parse(line) {
     some(:pull(stitch)) => @pull(stitch)
     some(:preview(stitch)) => @preview(stitch)
@@ -65,8 +85,8 @@ pub fn Session.respond(edit self, line: [u8]) -> List<Text> {
 // Adds the result or a prompt, and hands over all that has been said.
 fn Session.end_reply(edit self) -> List<Text> {
   match @game.winner() {
-    some(:blue) => @say("Red has nothing left to pull. You win!")
-    some(:red) => @say("You have nothing left to pull. Red wins.")
+    some(:blue) => @say(blue_has_won)
+    some(:red) => @say(red_has_won)
     none => @say(if @has_quit { "You put the sweater down." } else { "Your pull?" })
   }
 
@@ -86,6 +106,17 @@ fn Session.pull(edit self, stitch: Stitch) {
 
 // Shows what a pull would do. The stitch may be red, so that the player can see a threat.
 fn Session.preview(edit self, stitch: Stitch) {
+  claim identical(@game, old @game)
+  claim before Session.say(_, prose) {
+    if old @game.shape.has(stitch) {
+      prose.ends_with(" (estimate).")
+        or solver.is_solvable(
+          old @sweater.pattern,
+          (old @sweater.pattern).pull(old @game.shape, stitch),
+        )
+    }
+  }
+
   if not @game.shape.has(stitch) { return @refuse(stitch, :missing) }
   left = @sweater.pattern.pull(@game.shape, stitch)
   @draw(@game.shape, left)
@@ -124,6 +155,11 @@ fn Session.refuse(edit self, stitch: Stitch, reason: game.Refusal) {
 
 // Makes the player's pull, and then the computer's if it has one.
 fn Session.play_round(edit self, stitch: Stitch, is_explained: Bool) {
+  // Red says its declaration in the round that it makes it, whether or not the tutor is on.
+  claim if @game.has_declared_win and not old @game.has_declared_win {
+    any Session.say(_, prose) returned _ { prose == declaration }
+  }
+
   start = @game.shape
   @game.pull(stitch)
   @narrate("You pull", stitch, start)
@@ -134,7 +170,7 @@ fn Session.play_round(edit self, stitch: Stitch, is_explained: Bool) {
   best = options.first() else return
   @narrate("Red pulls", best.stitch, before_reply)
   if is_explained { @explain(before_reply, :red, options) }
-  if @game.has_declared_win and not had_declared_win { @say("Red declares: my win is certain.") }
+  if @game.has_declared_win and not had_declared_win { @say(declaration) }
 }
 
 fn Session.explain(edit self, shape: Shape, player: Color, options: [Option]) {
@@ -144,6 +180,8 @@ fn Session.explain(edit self, shape: Shape, player: Color, options: [Option]) {
 
 // Tells what the latest pull did to the fabric that was there before it.
 fn Session.narrate(edit self, action: Str, stitch: Stitch, before: Shape) {
+  proved require action == "You pull" or action == "Red pulls"
+
   var story = "{action} {names.of_stitch(stitch)}"
   others = before.without(@game.shape).stitches().filter(each => each != stitch)
   if not others.is_empty() {
@@ -177,5 +215,10 @@ fn Session.draw(edit self, before: Shape, left: Shape) {
 }
 
 fn Session.say(edit self, prose: Str) {
+  // Whichever code says one of these, it has to prove that it's true.
+  proved require if prose == declaration { @game.has_declared_win }
+  proved require if prose == blue_has_won { @game.winner() == :blue }
+  proved require if prose == red_has_won { @game.winner() == :red }
+
   @output += wrapping.at_spaces(prose, line_width, word => F64(word.size))
 }

@@ -11,7 +11,8 @@ const estimate_label = " (estimate)"
 // How many of the best pulls are compared.
 const shown_options = 3
 
-pub type Tutor { solver: Solver }
+pub type Tutor { pub readonly solver: Solver }
+  claim every method { @solver.pattern == old @solver.pattern }
 
 pub fn Tutor.new(pattern: Pattern) -> Tutor { Tutor { solver: Solver(pattern) } }
 
@@ -41,10 +42,16 @@ pub fn Tutor.options(edit self, shape: Shape, player: Color) -> List<Option> {
   strategy.ranked_options(edit @solver, shape, player)
 }
 
-pub fn Tutor.sum_text(edit self, shape: Shape) -> Text { worth_text(@solver.appraise(shape)) }
+pub fn Tutor.sum_text(edit self, shape: Shape) -> Text {
+  claim solver.is_solvable(@solver.pattern, shape) or result.ends_with(" (estimate)")
+
+  worth_text(@solver.appraise(shape))
+}
 
 // Explains how a scrap gets its worth.
 pub fn Tutor.derivation(edit self, scrap: Shape) -> Text {
+  claim solver.is_solvable(@solver.pattern, scrap) or result.ends_with(" (estimate).")
+
   opening = "Scrap {names.of_scrap(scrap)} has {scrap.size().with_noun("stitch", "stitches")}"
   if not solver.is_small(scrap) {
     return "{opening}, and I solve only up to {solver.max_solved_stitches}. Solving overlapping "
