@@ -272,8 +272,35 @@ pub fn Pattern.through_first_scrap(self, shape: Shape) -> Columns {
 
 // Lists a shape's scraps from left to right.
 pub fn Pattern.scraps(self, shape: Shape) -> List<Shape> {
+  claim every scrap in result {
+    not scrap.is_empty() and scrap.is_part_of(shape) and @is_one_piece(scrap)
+  }
+
+  claim result.sum(scrap => scrap.size()) == shape.size()
+  claim every column in 0..max_columns {
+    if has_column(shape.columns(), column) {
+      any scrap in result { has_column(scrap.columns(), column) }
+    }
+  }
+
   var scraps = List<Shape>(), rest = shape
   while not rest.is_empty() {
+    invariant rest.is_part_of(shape)
+    invariant every scrap in scraps {
+      not scrap.is_empty() and scrap.is_part_of(shape) and @is_one_piece(scrap)
+    }
+
+    invariant scraps.sum(scrap => scrap.size()) + rest.size() == shape.size()
+    invariant every column in 0..max_columns {
+      if has_column(shape.columns(), column) and not has_column(rest.columns(), column) {
+        any scrap in scraps { has_column(scrap.columns(), column) }
+      }
+    }
+
+    decreases rest.size()
+
+    proof splitting_makes_progress(self, rest)
+    proof splitting_shares_out(self, rest, shape)
     (scrap, others) = @split(rest)
     scraps.push(scrap)
     rest = others
@@ -284,6 +311,9 @@ pub fn Pattern.scraps(self, shape: Shape) -> List<Shape> {
 
 // Returns the scrap that a column is part of. The column must have a stitch.
 pub fn Pattern.scrap_at(self, shape: Shape, column: Column) -> Shape {
+  proved require has_column(shape.columns(), column)
+  claim has_column(result.columns(), column)
+
   scraps = @scraps(shape)
   scraps.first_where(scrap => has_column(scrap.columns(), column))
     else panic("every column that has a stitch is in a scrap")

@@ -23,6 +23,8 @@ pub data Sweater { pattern: Pattern, shape: Shape }
 // the leading side's stitches the other color, until blue has the right edge as far as the solver
 // can tell.
 pub fn knit(seed: Int, fit: Fit, edge: Edge) -> Sweater uses nothing {
+  claim not result.shape.is_empty()
+
   var rng = random.new(seed)
   lengths = fit.half + fit.half.reversed()
   shape = outline(lengths)

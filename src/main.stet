@@ -22,6 +22,9 @@ fn print_lines(lines: [Text]) {
 }
 
 fn main() -> u8 {
+  // Nothing that the player types can crash the game. Knitting is over before it starts.
+  claim never panics except [knitting.knit, "deep recursion"]
+
   options = cli.read<Options>("thread") catch e { return cli.report(e) }
   seed = options.seed else Random.below(random_seeds)
   Console.print("Pull a Loose Thread (--seed {seed} --size {options.size} --edge {options.edge})")
@@ -32,6 +35,8 @@ fn main() -> u8 {
 
   var input = io.stdin()
   while not session.is_over() {
+    invariant session.is_between_rounds()
+
     line = input.read_line() catch e { return io.report(2, "thread: {e}") }
     print_lines(session.respond(line else "quit"))
   }

@@ -28,11 +28,15 @@ pub type Session {
 }
   // The picture, the game and the tutor are all about the same sweater.
   claim @game.solver.pattern == @sweater.pattern and @tutor.solver.pattern == @sweater.pattern
+  claim not @sweater.shape.is_empty()
 
   // The game is never swapped for one in which red hasn't declared.
   claim every method { @game.has_declared_win or not old @game.has_declared_win }
 
 pub fn Session.new(sweater: Sweater, is_colored: Bool) -> Session {
+  proved require not sweater.shape.is_empty()
+  claim result.is_between_rounds()
+
   Session {
     sweater,
     game: Game(sweater.pattern, sweater.shape),
@@ -46,7 +50,14 @@ pub fn Session.new(sweater: Sweater, is_colored: Bool) -> Session {
 
 pub fn Session.is_over(self) -> Bool { @has_quit or @game.winner() is not none }
 
+// Red replies at once, so it's never left waiting for its turn unless it has lost.
+pub spec fn Session.is_between_rounds(self) -> Bool {
+  @game.turn == :blue or @game.winner() == :blue
+}
+
 pub fn Session.greet(edit self) -> List<Text> {
+  claim identical(@game, old @game)
+
   blue = picture.symbol(:blue, @is_colored)
   red = picture.symbol(:red, @is_colored)
   @output.push("You are blue ({blue}), and the computer is red ({red}). Type help for the rules.")
@@ -56,6 +67,9 @@ pub fn Session.greet(edit self) -> List<Text> {
 
 pub fn Session.respond(edit self, line: [u8]) -> List<Text> {
   require not @is_over()
+  proved require @is_between_rounds()
+  claim @is_between_rounds()
+  claim terminates
 
   // Only `quit` ends a game that has no winner.
   claim @is_over() == (@game.winner() is not none or commands.parse(line) == :quit)
@@ -136,7 +150,13 @@ fn Session.explain_scrap(edit self, column: Column) {
 
 // Makes the tutor's choice for the player, round after round.
 fn Session.finish(edit self) {
+  proved require @is_between_rounds()
+  claim @is_between_rounds()
+
   while not @is_over() {
+    invariant @is_between_rounds()
+    decreases @game.shape.size()
+
     best = @tutor.options(@game.shape, :blue)[0]
     @play_round(best.stitch, is_explained: false) catch _ { panic("the tutor's pull is legal") }
   }
@@ -155,6 +175,14 @@ fn Session.refuse(edit self, stitch: Stitch, reason: game.Refusal) {
 
 // Makes the player's pull, and then the computer's if it has one.
 fn Session.play_round(edit self, stitch: Stitch, is_explained: Bool) {
+  claim succeeds
+    == (old @game.turn == :blue and @sweater.pattern.can_pull(old @game.shape, :blue, stitch))
+  claim if succeeds {
+    @is_between_rounds() and @game.shape.size() < (old @game.shape).size()
+  } else {
+    identical(@game, old @game)
+  }
+
   // Red says its declaration in the round that it makes it, whether or not the tutor is on.
   claim if @game.has_declared_win and not old @game.has_declared_win {
     any Session.say(_, prose) returned _ { prose == declaration }
@@ -174,6 +202,8 @@ fn Session.play_round(edit self, stitch: Stitch, is_explained: Bool) {
 }
 
 fn Session.explain(edit self, shape: Shape, player: Color, options: [Option]) {
+  proved require every option in options { shape.has(option.stitch) }
+
   @say("Tutor: {tutor.reasoning(player, options)}")
   @output += @tutor.option_table(shape, player, options)
 }
@@ -181,7 +211,9 @@ fn Session.explain(edit self, shape: Shape, player: Color, options: [Option]) {
 // Tells what the latest pull did to the fabric that was there before it.
 fn Session.narrate(edit self, action: Str, stitch: Stitch, before: Shape) {
   proved require action == "You pull" or action == "Red pulls"
+  proved require before.has(stitch)
 
+  proof fabric.a_stitch_is_in_a_column(before, stitch)
   var story = "{action} {names.of_stitch(stitch)}"
   others = before.without(@game.shape).stitches().filter(each => each != stitch)
   if not others.is_empty() {

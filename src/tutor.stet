@@ -93,8 +93,11 @@ pub fn Tutor.scrap_table(edit self, shape: Shape) -> List<Text> {
 // Compares the first few of a player's ranked options: what each costs in its own scrap, and the
 // sum that it leaves.
 pub fn Tutor.option_table(edit self, shape: Shape, player: Color, options: [Option]) -> List<Text> {
+  proved require every option in options { shape.has(option.stitch) }
+
   var rows: List<List<Text>> = [["Pull", "Scrap", "Costs {player}", "Leaves a sum of"]]
   for option in options.first_items(shown_options) {
+    proof fabric.a_stitch_is_in_a_column(shape, option.stitch)
     scrap = @solver.pattern.scrap_at(shape, option.stitch.column)
     before = @solver.appraise(scrap)
     after = @solver.appraise(@solver.pattern.pull(scrap, option.stitch))

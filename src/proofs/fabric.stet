@@ -398,3 +398,27 @@ proof fn no_stitch_no_run(pattern: Pattern, shape: Shape, source: Stitch, row: R
 
   if row > 0 { no_stitch_no_run(pattern, shape, source, row - 1) }
 }
+
+proof fn splitting_shares_out(pattern: Pattern, shape: Shape, whole: Shape) {
+  spec scrap = pattern.split(shape).0
+  spec rest = pattern.split(shape).1
+
+  require shape.is_part_of(whole), not shape.is_empty()
+
+  claim scrap.is_part_of(whole) and rest.is_part_of(whole) and not scrap.is_empty()
+  claim scrap.size() + rest.size() == shape.size()
+  claim scrap.columns() | rest.columns() == shape.columns()
+
+  spec columns = pattern.through_first_scrap(shape)
+  sizes_add_up(shape, columns)
+  splitting_makes_progress(pattern, shape)
+  empty_means_no_stitch(scrap)
+  columns_within(shape, columns)
+  columns_within(shape, ~columns)
+}
+
+pub proof fn a_stitch_is_in_a_column(shape: Shape, stitch: Stitch) {
+  claim if shape.has(stitch) { has_column(shape.columns(), stitch.column) }
+
+  columns_cover_each_row(shape)
+}
