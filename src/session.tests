@@ -81,6 +81,23 @@ test "try, why and hint answer without making a pull" {
   expect session.game.shape == session.sweater.shape
 }
 
+test "help lists every command, and costs no turn" {
+  var session = session_on("# o")
+  [help, "Your pull?"] = session.respond(each("help", "?")) else panic("help, and then a prompt")
+  for word in ["c4", "try", "why", "hint", "finish", "show", "tutor", "help", "quit"] {
+    expect help.contains("\n  {word} ")
+  }
+
+  expect session.game.shape == session.sweater.shape
+}
+
+test "a stitch or a column that has unraveled is as missing as one that was never knitted" {
+  var session = session_on("# # # o o")
+  _ = session.respond("a1")
+  expect session.respond(each("a1", "try a1")) == ["There's no stitch at a1.", "Your pull?"]
+  expect session.respond("why a") == ["There's no stitch in column a.", "Your pull?"]
+}
+
 test "finish wins a sweater that's exactly in blue's favor" {
   var session = Session(knitting.knit(each(0..5), :baby, 0), false)
   expect session.respond("finish").last() == "Red has nothing left to pull. You win!"
