@@ -55,24 +55,42 @@ runs under each scrap.
 ## What's proved
 These hold for every pattern of colors and cables, and every line of play.
 - A pull removes exactly the stitches that hang from it, and at least one.
-- The two sides take turns, and each pulls only a stitch of its own color that's still there. Any
-  such pull of yours is accepted. The game has a winner just when the side that's next has nothing to
-  pull, and that side has lost.
+- The two sides take turns, and each pulls only a stitch of its own color that's still there. The
+  game accepts any such pull of yours, and nothing but that or `finish` costs you a turn. It has a
+  winner just when the side that's next has nothing to pull, and that side has lost. Only `quit` ends
+  it sooner.
 - A pull in one scrap leaves the others alone, and their worths add up. A scrap can't be split any
   further: across each line between its columns, some stitch hangs from one on the other side.
-- A scrap of up to 40 stitches gets its exact worth, by Conway's rule of the simplest number. A larger
-  one is marked as an estimate, and so is any sum that includes it. The text for such a worth ends
-  with "(estimate)".
+- A scrap of up to 40 stitches gets its exact worth, by Conway's rule of the simplest number, and it
+  has only one. A larger one is marked as an estimate, and so is any sum that includes it. The
+  sentences in which `try` and `why` give such a worth end with "(estimate)".
 - A win that the computer declares certain is never lost, and it's never taken back. Once all scraps
   are small, the computer finds and declares any win that it can force.
+- "Red declares: my win is certain." is said in the round in which it declares, with the tutor on or
+  off, and never before. The lines that announce a winner are said only of the side that has won.
+- Once the sweater is knitted, nothing that you type can make the program panic or overflow, and
+  every reply comes to an end. In particular, some number always fits between a small scrap's best
+  pulls.
 
-The proofs cover the calls that return, and don't rule out a crash. But they do show that some
-number always fits between a small scrap's best pulls. src/theory.stet defines "exact worth" and
-"force a win".
+### Where the proofs stop
+- The claims about words cover those exact sentences, as they're passed to `Session.say`. Wrapping
+  and printing them is only tested, and so is the absence of other lines that promise a win.
+- Running out of memory or stack isn't ruled out, though the solver is under 300 calls deep.
+- Knitting isn't proved to end. Its arithmetic, and that the side that's ahead has a stitch to dye,
+  are checked as it runs.
+- The proofs take their definitions on trust: "hangs from", "one piece" and a shape's size in
+  src/fabric.stet, and "exact worth" and "force a win" in src/theory.stet. Tests compare them with
+  models that follow each thread and try every line of play.
 
 ## What's only tested
-- Reading your commands, and all the rest of what's printed: the picture, the digits of a worth, the
-  tutor's words and tables, and the lines that announce a declaration or a winner.
-- Knitting: a seed repeats its sweater, which starts in one piece and has the edge that you asked for.
-- How close the estimates come, and that a computer with no certain win picks the best sum.
-- Speed. A whole game on the largest sweater takes about a second of computing.
+- What's printed. In whole games, a watcher follows the printed pulls on fabric of its own. It checks
+  the picture's stitches, the worths and labels in the tables and in `try` and `why`, whom the tutor
+  says can force a win, the declaration and the ending. The rest of the wording, the digits of a
+  worth and the cost of a pull are tested by examples.
+- Reading your commands and options, the exit codes, and when stitches are colored.
+- Knitting: a sweater starts in one piece and has the edge that you asked for, and a seed repeats it.
+  Six seeds are pinned for every size and edge.
+- How close the estimates come, that a computer with no certain win picks the best sum, and how it
+  breaks ties.
+
+Speed is measured by hand. A whole game on the largest sweater takes a second or two of computing.
