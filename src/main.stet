@@ -35,8 +35,6 @@ fn main() -> u8 {
 
   var input = io.stdin()
   while not session.is_over() {
-    invariant session.is_between_rounds()
-
     line = input.read_line() catch e { return io.report(2, "thread: {e}") }
     print_lines(session.respond(line else "quit"))
   }

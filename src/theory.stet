@@ -114,7 +114,6 @@ proof fn a_cheap_pull_fixes_a_worth(
       }
     }
   } by {
-    prove costs_up_to(pattern, shape, other, stitch, 2 * max_worth)
     prove every same in -max_worth..=max_worth {
       if is_worth(pattern, pattern.pull(shape, stitch), same) { same == left }
     } by {
@@ -141,12 +140,13 @@ pub proof fn blue_leaves_less_than_red(
   spec after_red = pattern.pull(shape, red)
   spec after_both = pattern.pull(after_blue, red)
   fabric.pulls_commute(pattern, shape, blue, red)
+
+  // Two stitches can't each hang from the other.
   prove after_blue.has(red) or after_red.has(blue)
   if not after_blue.has(red) {
     fabric.a_missing_stitch_takes_nothing(pattern, after_blue, red)
     every_pull_costs(pattern, after_red, high, blue, low)
   } else if not after_red.has(blue) {
-    fabric.a_missing_stitch_takes_nothing(pattern, after_red, blue)
     every_pull_costs(pattern, after_blue, low, red, high)
   } else {
     prove costs_up_to(pattern, after_blue, low, red, 2 * max_worth)
@@ -163,7 +163,6 @@ proof fn every_pull_costs(pattern: Pattern, shape: Shape, value: Int, stitch: St
   require is_worth(pattern, pattern.pull(shape, stitch), left)
   claim favor(pattern.color_of(stitch), value - left) > 0
 
-  prove costs_up_to(pattern, shape, value, stitch, 2 * max_worth)
   prove every same in -max_worth..=max_worth {
     if is_worth(pattern, pattern.pull(shape, stitch), same) { same == left }
   } by {
@@ -186,7 +185,6 @@ pub proof fn few_stitches_make_a_coarse_worth(
     worth.grain_ignores_sign(value)
     prove has_cheap_pull(pattern, shape, value, :blue)
       and has_cheap_pull(pattern, shape, value, :red)
-    prove most > 0
     spec coarse = whole_move >> (most - 1)
     prove every stitch: Stitch {
       every left in -max_worth..=max_worth {
@@ -208,10 +206,9 @@ pub proof fn few_stitches_make_a_coarse_worth(
         }
       }
     } by {
+      // Each side has a pull that leaves something within a grain of the worth.
       worth.a_neighbor_is_nearly_as_fine(low, value, high)
     }
-
-    prove coarse <= 2 * grain(value)
   }
 }
 

@@ -104,7 +104,6 @@ pub proof fn a_pull_stays_within(pattern: Pattern, shape: Shape, columns: Column
     run_stays_within(pattern, shape, columns, stitch, row)
   }
 
-  a_pull_adds_nothing(pattern, shape, stitch)
   prove every row in 0..max_rows {
     pattern.ties_below(left, row) & (columns ^ (columns >> 1)) == 0
   } by {
@@ -207,10 +206,8 @@ proof fn only_a_tie_hangs_across(
 
   spec side = if source.column <= line { through(line) } else { ~through(line) }
   prove pattern.is_loose(shape, side)
-  prove has_column(side, source.column)
   run_is_what_hangs(pattern, shape, source, stitch.row)
   run_stays_within(pattern, shape, side, source, stitch.row)
-  prove has_column(side, stitch.column)
 }
 
 proof fn ties_are_what_hangs_across(pattern: Pattern, shape: Shape, line: Column) {
@@ -242,7 +239,6 @@ pub proof fn columns_are_where_stitches_are(shape: Shape, columns: Columns) {
 
   columns_cover_each_row(shape)
   if shape.columns() & columns != 0 {
-    prove any row in 0..max_rows { shape.rows[row] & columns != 0 } by bits
     prove every row in 0..max_rows {
       if shape.rows[row] & columns != 0 {
         any stitch: Stitch { shape.has(stitch) and has_column(columns, stitch.column) }
@@ -337,16 +333,6 @@ pub proof fn a_part_is_no_larger(part: Shape, whole: Shape) {
   prove every row in 0..max_rows { part.rows[row].count_ones() <= whole.rows[row].count_ones() }
 }
 
-pub proof fn a_part_of_a_part(inner: Shape, part: Shape, whole: Shape) {
-  require inner.is_part_of(part), part.is_part_of(whole)
-  claim inner.is_part_of(whole)
-}
-
-proof fn runs_overlap(first: Columns, second: Columns, lower: Columns, cables: Columns) {
-  claim lower & ~(lower & forked(first, cables)) & forked(second & ~first, cables)
-    == lower & forked(second, cables) & ~(lower & forked(first, cables)) by bits
-}
-
 // A second pull takes what it would have taken alone, less what the first has taken already.
 proof fn a_second_run(pattern: Pattern, shape: Shape, first: Stitch, second: Stitch, row: Row) {
   decreases row
@@ -357,16 +343,7 @@ proof fn a_second_run(pattern: Pattern, shape: Shape, first: Stitch, second: Sti
 
   if row > second.row {
     a_second_run(pattern, shape, first, second, row - 1)
-    if row > first.row {
-      runs_overlap(
-        pattern.run_in(shape, first, row - 1),
-        pattern.run_in(shape, second, row - 1),
-        shape.rows[row],
-        pattern.cables.rows[row - 1],
-      )
-    } else {
-      prove pattern.run_in(shape, first, row - 1) == 0
-    }
+    if row <= first.row { prove pattern.run_in(shape, first, row - 1) == 0 }
   }
 }
 
@@ -419,6 +396,4 @@ proof fn splitting_shares_out(pattern: Pattern, shape: Shape, whole: Shape) {
 
 pub proof fn a_stitch_is_in_a_column(shape: Shape, stitch: Stitch) {
   claim if shape.has(stitch) { has_column(shape.columns(), stitch.column) }
-
-  columns_cover_each_row(shape)
 }

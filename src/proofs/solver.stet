@@ -74,18 +74,11 @@ proof fn the_simplest_is_the_worth(pattern: Pattern, scrap: Shape, best: BestPul
 proof fn parts_stay_solvable(pattern: Pattern, part: Shape, whole: Shape) {
   require part.is_part_of(whole), is_solvable(pattern, whole)
   claim is_solvable(pattern, part)
-
-  prove every piece: Shape {
-    if piece.is_part_of(part) { piece.is_part_of(whole) }
-  } by {
-    fabric.a_part_of_a_part(piece, part, whole)
-  }
 }
 
 pub proof fn stays_solvable(pattern: Pattern, shape: Shape, stitch: Stitch) {
   claim if is_solvable(pattern, shape) { is_solvable(pattern, pattern.pull(shape, stitch)) } by {
     fabric.a_pull_adds_nothing(pattern, shape, stitch)
-    parts_stay_solvable(pattern, pattern.pull(shape, stitch), shape)
   }
 }
 
