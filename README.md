@@ -57,7 +57,7 @@ These hold for every pattern of colors and cables, and every line of play.
 - A pull removes exactly the stitches that hang from it, and at least one.
 - The two sides take turns, and each pulls only a stitch of its own color that's still there. The
   game accepts any such pull of yours, and nothing but that or `finish` costs you a turn. It has a
-  winner just when the side that's next has nothing to pull, and that side has lost. Only `quit` ends
+  winner just when the side that's next has nothing to pull, and that side has lost. Only leaving ends
   it sooner.
 - A pull in one scrap leaves the others alone, and their worths add up. A scrap can't be split any
   further: across each line between its columns, some stitch hangs from one on the other side.

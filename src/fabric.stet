@@ -54,6 +54,10 @@ pub fn Shape.size(self) -> Int {
 
 pub fn Shape.is_empty(self) -> Bool { @columns() == 0 }
 
+pub spec fn Shape.is_part_of(self, whole: Shape) -> Bool {
+  every row in 0..max_rows { @rows[row] & ~whole.rows[row] == 0 }
+}
+
 // Returns the columns that have any stitches.
 pub fn Shape.columns(self) -> Columns {
   var columns: Columns = 0

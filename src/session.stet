@@ -80,6 +80,15 @@ pub fn Session.respond(edit self, line: [u8]) -> List<Text> {
     or (commands.parse(line) is some(:pull(stitch))
       and @sweater.pattern.can_pull(old @game.shape, :blue, stitch))
 
+  // A legal pull is always made.
+  claim if commands.parse(line) is some(:pull(stitch))
+      and @sweater.pattern.can_pull(old @game.shape, :blue, stitch) {
+    not @game.shape.has(stitch)
+  }
+
+  // Red pulls only in `play_round`, so a declaration can't be made without being said.
+  claim never uses Game.reply except [Session.play_round]
+
   match commands.parse(line) {
     some(:pull(stitch)) => @pull(stitch)
     some(:preview(stitch)) => @preview(stitch)
@@ -113,6 +122,10 @@ fn Session.toggle_tutor(edit self) {
 }
 
 fn Session.pull(edit self, stitch: Stitch) {
+  claim if old @game.turn == :blue and @sweater.pattern.can_pull(old @game.shape, :blue, stitch) {
+    not @game.shape.has(stitch)
+  }
+
   before = @game.shape
   @play_round(stitch, is_explained: @is_tutor_on) catch reason { return @refuse(stitch, reason) }
   @show(before)
@@ -141,6 +154,13 @@ fn Session.preview(edit self, stitch: Stitch) {
 }
 
 fn Session.explain_scrap(edit self, column: Column) {
+  claim before Session.say(_, prose) {
+    if fabric.has_column((old @game.shape).columns(), column) {
+      scrap = (old @sweater.pattern).scrap_at(old @game.shape, column)
+      prose.ends_with(" (estimate).") or solver.is_solvable(old @sweater.pattern, scrap)
+    }
+  }
+
   if fabric.has_column(@game.shape.columns(), column) {
     @say("Tutor: {@tutor.derivation(@sweater.pattern.scrap_at(@game.shape, column))}")
   } else {
@@ -178,7 +198,9 @@ fn Session.play_round(edit self, stitch: Stitch, is_explained: Bool) {
   claim succeeds
     == (old @game.turn == :blue and @sweater.pattern.can_pull(old @game.shape, :blue, stitch))
   claim if succeeds {
-    @is_between_rounds() and @game.shape.size() < (old @game.shape).size()
+    @is_between_rounds()
+      and not @game.shape.has(stitch)
+      and @game.shape.size() < (old @game.shape).size()
   } else {
     identical(@game, old @game)
   }

@@ -76,10 +76,6 @@ proof fn run_stays_within(
   }
 }
 
-pub spec fn Shape.is_part_of(self, whole: Shape) -> Bool {
-  every row in 0..max_rows { @rows[row] & ~whole.rows[row] == 0 }
-}
-
 pub proof fn a_pull_adds_nothing(pattern: Pattern, shape: Shape, stitch: Stitch) {
   claim pattern.pull(shape, stitch).is_part_of(shape)
 }
