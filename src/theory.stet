@@ -182,7 +182,6 @@ pub proof fn few_stitches_make_a_coarse_worth(
   claim grain(value) >= whole_move >> most
 
   if grain(value) < whole_move {
-    worth.grain_ignores_sign(value)
     prove has_cheap_pull(pattern, shape, value, :blue)
       and has_cheap_pull(pattern, shape, value, :red)
     spec coarse = whole_move >> (most - 1)
