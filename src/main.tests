@@ -79,6 +79,14 @@ test "the options choose the sweater, which is a child's with an edge of 1 by de
   })
 }
 
+// This sweater is estimated at 1.38 for blue. Solved in full, it's worth about 0.90 for red.
+test "the help doesn't promise a head start that a sweater may not have" with scenarios {
+  with_tool(() => {
+    expect run_command("--seed 88", input: "finish\n").stdout.ends_with("Red wins.\n")
+    expect run_command("--help").stdout.contains("estimate")
+  })
+}
+
 test "the game ends with its result, and exits with 0 whoever wins" with scenarios {
   (input, ending) = each(
     ("finish\nhelp\n", "Red has nothing left to pull. You win!\n"),
