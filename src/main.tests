@@ -87,6 +87,15 @@ test "the help doesn't promise a head start that a sweater may not have" with sc
   })
 }
 
+test "the help calls the edge an estimate on just the sizes where it is one" with scenarios {
+  size = each(Fit.all)
+  with_tool(() => {
+    caveat = run_command("--help").stdout.cut_text("estimate").1 else ""
+    opening = run_command("--seed 1 --size {size}").stdout
+    expect caveat.contains(size.name) == opening.contains("(estimate)")
+  })
+}
+
 test "the game ends with its result, and exits with 0 whoever wins" with scenarios {
   (input, ending) = each(
     ("finish\nhelp\n", "Red has nothing left to pull. You win!\n"),
