@@ -7,6 +7,11 @@
 - **How small is "small enough to solve"?** Here it's 40 stitches or fewer, whatever the pattern.
 - **Do two people ever play each other?** The spec speaks of the computer as the opponent, so there
   is one person, who plays blue, against the computer, which plays red.
+- **Must the player be able to win every sweater?** Here only a baby's is sure to be winnable. Of
+  the child's seeds from 0 to 999, at least 9 are lost from the start at an edge of 0, and 2 at the
+  default of 1. `--seed 88` is estimated at 1.38 for blue, and is really 0.90 for red. Solving a
+  child's sweater while knitting it would take seconds, and an adult's far longer. That, or a better
+  estimate, would also change what the seeds knit, against rule 6.
 
 ## Rules that must always hold
 1. Players take turns, and nobody pulls a stitch that's gone or that isn't their own color.
@@ -21,7 +26,7 @@
 ## Other rules
 - The player always pulls first, and a pull can't be undone.
 - The sweater starts with the player ahead by the edge plus 1/4 to 3/4 of a move. On the child and
-  adult sizes that's an estimate, so now and then an edge of 0 is really a loss.
+  adult sizes that's an estimate, which can be off by over two moves.
 - The computer prefers a certain win to any estimate. Otherwise it leaves the best sum that it can,
   and of equal pulls it takes the lowest, and then the leftmost.
 - The computer declares a certain win once, even if the tutor is off. It never resigns.

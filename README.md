@@ -50,7 +50,7 @@ runs under each scrap.
 |-|-|
 | `--seed N` | Which sweater to knit. Without it, you get a random one. |
 | `--size NAME` | `baby` has 28 stitches, `child` (the default) has 68, and `adult` has 112. |
-| `--edge N` | Your head start in spare moves, from 0 to 3. The default is 1, and 0 forgives almost nothing. |
+| `--edge N` | Your head start in spare moves, from 0 to 3. The default is 1, and 0 forgives almost nothing. It's exact on `baby`. On `child` and `adult` it's an estimate, so a rare sweater is lost from the start. |
 
 ## What's proved
 These hold for every pattern of colors and cables, and every line of play.
@@ -88,9 +88,10 @@ These hold for every pattern of colors and cables, and every line of play.
   says can force a win, the declaration and the ending. The rest of the wording, the digits of a
   worth and the cost of a pull are tested by examples.
 - Reading your commands and options, the exit codes, and when stitches are colored.
-- Knitting: a sweater starts in one piece and has the edge that you asked for, and a seed repeats it.
-  Six seeds are pinned for every size and edge.
-- How close the estimates come, that a computer with no certain win picks the best sum, and how it
-  breaks ties.
+- Knitting: a sweater starts in one piece, its worth or its estimate gives you the edge that you
+  asked for, and a seed repeats it. Six seeds are pinned for every size and edge.
+- How close the estimates come on average, on fabric that's small enough to solve. Nothing limits
+  the error on a large scrap, which can be over two moves.
+- That a computer with no certain win picks the best sum, and how it breaks ties.
 
 Speed is measured by hand. A whole game on the largest sweater takes a second or two of computing.

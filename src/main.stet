@@ -12,7 +12,7 @@ const random_seeds = 1_000_000
 data Options {
   seed: Int?,          // which sweater to knit, or else a random one
   size: Fit = :child,  // how large the sweater is
-  edge: Edge = 1,      // your head start in spare moves
+  edge: Edge = 1,      // your head start in spare moves, estimated on child and adult
 }
 
 Options is cli.Cli { size as "--size" }
