@@ -84,9 +84,10 @@ These hold for every pattern of colors and cables, and every line of play.
 
 ## What's only tested
 - What's printed. In whole games, a watcher follows the printed pulls on fabric of its own. It checks
-  the picture's stitches, the worths and labels in the tables and in `try` and `why`, whom the tutor
-  says can force a win, the declaration and the ending. The rest of the wording, the digits of a
-  worth and the cost of a pull are tested by examples.
+  what each pull is said to unravel and to break apart, the picture's stitches and loose yarn, the
+  count in `try`, the worths and labels in the tables and in `try` and `why`, whom the tutor says can
+  force a win, the declaration and the ending. The rest of the wording, the digits of a worth and the
+  cost of a pull are tested by examples.
 - Reading your commands and options, the exit codes, and when stitches are colored.
 - Knitting: a sweater starts in one piece, its worth or its estimate gives you the edge that you
   asked for, and a seed repeats it. Six seeds are pinned for every size and edge.

@@ -35,15 +35,32 @@ fn scrap_around(pattern: Pattern, shape: Shape, start: Stitch) -> Shape {
   found
 }
 
+// Lists the scraps from left to right.
+fn scraps_in(pattern: Pattern, shape: Shape) -> List<Shape> {
+  leftmost = shape.stitches().min_by(stitch => stitch.column) else return []
+  scrap = scrap_around(pattern, shape, leftmost)
+  [scrap] + scraps_in(pattern, shape.without(scrap))
+}
+
 fn has_large_scrap(pattern: Pattern, shape: Shape) -> Bool {
-  first = shape.stitches().first() else return false
-  scrap = scrap_around(pattern, shape, first)
-  scrap.size() > 40 or has_large_scrap(pattern, shape.without(scrap))
+  scraps_in(pattern, shape).any(scrap => scrap.size() > 40)
 }
 
 // Reads the stitch that a text starts with, as in "c4, which unravels".
 fn leading_stitch(text: Str) -> Stitch? {
   names.parse_stitch(text.cut(' ').0.trim_chars(ascii_set(",.")))
+}
+
+// Reads a list such as "a2, b2 and b3." that follows these words, if they're in the text.
+fn names_after(text: Str, words: Str) -> List<Text> {
+  rest = text.cut_text(words).1 else return []
+  rest.cut('.').0.replace(" and ", " ").replace(",", "").words().map(name => "{name}")
+}
+
+// Reads the stitch in a line that tells of a pull.
+fn pulled_in(line: Str) -> Stitch? {
+  story = try (line.strip_prefix("You pull ") else line.strip_prefix("Red pulls "))
+  leading_stitch(story) else panic("a pull names its stitch")
 }
 
 type Watcher {
@@ -66,18 +83,18 @@ fn Watcher.certain_winner(edit self, shape: Shape, mover: Color) -> Color? {
 // makes red's win certain and the next pull.
 fn Watcher.follow(edit self, reply: [Text]) {
   var is_declaration_due = false
-  for line in reply {
+  for at, line in reply {
     if line.contains("declares") {
       expect line == declaration and is_declaration_due
       is_declaration_due = false
       @has_declared_win = true
     }
 
-    story = line.strip_prefix("You pull ") else line.strip_prefix("Red pulls ") else continue
-    stitch = leading_stitch(story) else panic("a pull names its stitch")
+    stitch = pulled_in(line) else continue
     expect not is_declaration_due
     expect line.starts_with("You") == (@turn == :blue)
     expect @shape.has(stitch) and @pattern.blue.has(stitch) == (@turn == :blue)
+    @check_story(reply[at..], stitch)
     @shape = @pattern.pull(@shape, stitch)
     @turn = @turn.other()
     is_declaration_due =
@@ -85,6 +102,23 @@ fn Watcher.follow(edit self, reply: [Text]) {
   }
 
   expect not is_declaration_due
+}
+
+// Checks what the first pull in these lines is said to unravel, and to break its scrap into.
+fn Watcher.check_story(self, lines: [Text], stitch: Stitch) {
+  more = lines[1..].find_where(line => pulled_in(line) is not none) else (lines.size - 1)
+  story = lines[..more + 1].join(" ")
+  left = @pattern.pull(@shape, stitch)
+  fallen = @shape.stitches().filter(other => other != stitch and not left.has(other))
+  expect names_after(story, "which unravels") == fallen.map(other => names.of_stitch(other))
+
+  scrap = scrap_around(@pattern, @shape, stitch)
+  pieces = scraps_in(@pattern, @pattern.pull(scrap, stitch)).map(piece => names.of_scrap(piece))
+  if pieces.size > 1 {
+    expect names_after(story, "Scrap {names.of_scrap(scrap)} falls into") == pieces
+  } else {
+    expect not story.contains("falls into")
+  }
 }
 
 fn Watcher.last_line(self) -> Text {
@@ -153,19 +187,23 @@ fn Watcher.check_advice(edit self, reply: [Text], shape: Shape, player: Color) {
   }
 }
 
-// Compares the symbols in a reply's picture with a shape.
-fn Watcher.check_picture(self, reply: [Text], shape: Shape) {
-  var blue = Shape.empty(), drawn = Shape.empty()
+// Checks that a reply's picture shows the stitches in `shape`, and loose yarn for the rest of those
+// in `before`.
+fn Watcher.check_picture(self, reply: [Text], before: Shape, shape: Shape) {
+  var blue = Shape.empty(), drawn = Shape.empty(), loose = Shape.empty()
   for line in reply {
     number = line.first_bytes(3).trim().to_int() else continue
     if not line.starts_with(" ") { continue }
     for at, symbol in line.bytes[3..] {
-      if symbol is '#' | 'o' { drawn.add(Stitch { row: number - 1, column: at / 3 }) }
-      if symbol == '#' { blue.add(Stitch { row: number - 1, column: at / 3 }) }
+      stitch = Stitch { row: number - 1, column: at / 3 }
+      if symbol is '#' | 'o' { drawn.add(stitch) }
+      if symbol == '#' { blue.add(stitch) }
+      if symbol == '~' { loose.add(stitch) }
     }
   }
 
   expect drawn == shape and blue.stitches() == @pattern.pulls(shape, :blue)
+  expect loose.stitches() == before.stitches().filter(stitch => not shape.has(stitch))
 }
 
 // Types a line, and checks the pulls, the declaration and the ending in the reply.
@@ -183,7 +221,8 @@ fn Watcher.ask(edit self, edit session: Session, stitch: Stitch) {
   before = @shape
   left = @pattern.pull(before, stitch)
   preview = @enter(edit session, "try {names.of_stitch(stitch)}")
-  @check_picture(preview, left)
+  @check_picture(preview, before, left)
+  expect preview.join(" ").contains("would take {before.size() - left.size()} stitch")
   @check_worth(preview.join(" ").trim_suffix(" Your pull?"), left)
 
   derivation = @enter(edit session, "why {names.of_column(stitch.column)}")
@@ -205,7 +244,7 @@ fn Watcher.pull(edit self, edit session: Session, stitch: Stitch) {
   }
 
   expect not @shape.has(stitch)
-  @check_picture(reply, @shape)
+  @check_picture(reply, before, @shape)
   if @is_tutor_on {
     @check_advice(reply, @pattern.pull(before, stitch), :red)
     @check_scrap_table(table_in(reply, "Scrap  Stitches"))
