@@ -63,7 +63,7 @@ These hold for every pattern of colors and cables, and every line of play.
   further: across each line between its columns, some stitch hangs from one on the other side.
 - A scrap of up to 40 stitches gets its exact worth, by Conway's rule of the simplest number, and it
   has only one. A larger one is marked as an estimate, and so is any sum that includes it. The
-  sentences in which `try` and `why` give such a worth end with "(estimate)".
+  sentences in which `try` and `why` give a worth end with "(estimate)" just when it is one.
 - A win that the computer declares certain is never lost, and it's never taken back. Once all scraps
   are small, the computer finds and declares any win that it can force.
 - "Red declares: my win is certain." is said in the round in which it declares, with the tutor on or
@@ -86,8 +86,8 @@ These hold for every pattern of colors and cables, and every line of play.
 - What's printed. In whole games, a watcher follows the printed pulls on fabric of its own. It checks
   what each pull is said to unravel and to break apart, the picture's stitches and loose yarn, the
   count in `try`, the worths and labels in the tables and in `try` and `why`, whom the tutor says can
-  force a win, the declaration and the ending. The rest of the wording, the digits of a worth and the
-  cost of a pull are tested by examples.
+  force a win, the declaration and the ending. An exact worth reads back from its digits. The rest of
+  the wording and the cost of a pull are tested by examples.
 - Reading your commands and options, the exit codes, and when stitches are colored.
 - Knitting: a sweater starts in one piece, its worth or its estimate gives you the edge that you
   asked for, and a seed repeats it. Six seeds are pinned for every size and edge.

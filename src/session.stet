@@ -136,11 +136,10 @@ fn Session.preview(edit self, stitch: Stitch) {
   claim identical(@game, old @game)
   claim before Session.say(_, prose) {
     if old @game.shape.has(stitch) {
-      prose.ends_with(" (estimate).")
-        or solver.is_solvable(
-          old @sweater.pattern,
-          (old @sweater.pattern).pull(old @game.shape, stitch),
-        )
+      prose.ends_with(" (estimate).") != solver.is_solvable(
+        old @sweater.pattern,
+        (old @sweater.pattern).pull(old @game.shape, stitch),
+      )
     }
   }
 
@@ -157,7 +156,7 @@ fn Session.explain_scrap(edit self, column: Column) {
   claim before Session.say(_, prose) {
     if fabric.has_column((old @game.shape).columns(), column) {
       scrap = (old @sweater.pattern).scrap_at(old @game.shape, column)
-      prose.ends_with(" (estimate).") or solver.is_solvable(old @sweater.pattern, scrap)
+      prose.ends_with(" (estimate).") != solver.is_solvable(old @sweater.pattern, scrap)
     }
   }
 

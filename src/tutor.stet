@@ -19,7 +19,7 @@ pub fn Tutor.new(pattern: Pattern) -> Tutor { Tutor { solver: Solver(pattern) } 
 // Says how many spare moves something is worth, and whose they are. Every worth that the tutor
 // prints goes through here, so an estimate can't pass for exact.
 fn worth_text(appraisal: Appraisal) -> Text {
-  claim appraisal.is_exact or result.ends_with(" (estimate)")
+  claim appraisal.is_exact != result.ends_with(" (estimate)")
 
   side = match appraisal.worth.sign() {
     1 => " for blue"
@@ -43,14 +43,14 @@ pub fn Tutor.options(edit self, shape: Shape, player: Color) -> List<Option> {
 }
 
 pub fn Tutor.sum_text(edit self, shape: Shape) -> Text {
-  claim solver.is_solvable(@solver.pattern, shape) or result.ends_with(" (estimate)")
+  claim solver.is_solvable(@solver.pattern, shape) != result.ends_with(" (estimate)")
 
   worth_text(@solver.appraise(shape))
 }
 
 // Explains how a scrap gets its worth.
 pub fn Tutor.derivation(edit self, scrap: Shape) -> Text {
-  claim solver.is_solvable(@solver.pattern, scrap) or result.ends_with(" (estimate).")
+  claim solver.is_solvable(@solver.pattern, scrap) != result.ends_with(" (estimate).")
 
   opening = "Scrap {names.of_scrap(scrap)} has {scrap.size().with_noun("stitch", "stitches")}"
   if not solver.is_small(scrap) {

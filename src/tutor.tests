@@ -35,6 +35,23 @@ test "a large scrap is labeled an estimate, and so is any sum that includes it" 
     """
 }
 
+type AnyWorth = Int where -worth.max_worth <= it <= worth.max_worth
+
+test "an exact worth reads back from its text, however fine it is" (value: AnyWorth) {
+  var total = 0
+  text = worth_text(Appraisal { worth: value, is_exact: true })
+  (amount, side) = text.cut_text(" for ")
+  for term in amount.words() {
+    (above, below) = term.cut('/')
+    numerator = above.to_int() else panic("a number")
+    denominator = (below else "1").to_int() else panic("a number")
+    total += numerator * (worth.whole_move / denominator)
+  }
+
+  expect total == value.abs()
+  expect (side == "blue") == (value > 0) and (side == "red") == (value < 0)
+}
+
 test "the best pulls are compared by cost and by sum" {
   expect advice("# o # / o . #", :red) == """
     Of red's 2 pulls, none leaves it a better sum than a2. The sum is exact and favors blue, so after that blue can force a win.
