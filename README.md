@@ -61,6 +61,7 @@ These hold for every pattern of colors and cables, and every line of play.
   it sooner.
 - A pull in one scrap leaves the others alone, and their worths add up. A scrap can't be split any
   further: across each line between its columns, some stitch hangs from one on the other side.
+  Nor is any of it left out: it has every stitch in its columns, and no cable ties those to others.
 - A scrap of up to 40 stitches gets its exact worth, by Conway's rule of the simplest number, and it
   has only one. A larger one is marked as an estimate, and so is any sum that includes it. The
   sentences in which `try` and `why` give a worth end with "(estimate)" just when it is one.

@@ -236,6 +236,11 @@ pub spec fn Pattern.is_loose(self, shape: Shape, columns: Columns) -> Bool {
   every row in 0..max_rows { @ties_below(shape, row) & (columns ^ (columns >> 1)) == 0 }
 }
 
+// The part is all that the shape has in some columns, and no cable ties those to the others.
+pub spec fn Pattern.hangs_free(self, shape: Shape, part: Shape) -> Bool {
+  part == shape.within(part.columns()) and @is_loose(shape, part.columns())
+}
+
 // Across the line to the right of this column, some stitch hangs from one on the other side.
 pub spec fn Pattern.hangs_across(self, shape: Shape, line: Column) -> Bool {
   any stitch: Stitch {
@@ -280,6 +285,7 @@ pub fn Pattern.scraps(self, shape: Shape) -> List<Shape> {
     not scrap.is_empty() and scrap.is_part_of(shape) and @is_one_piece(scrap)
   }
 
+  claim every scrap in result { @hangs_free(shape, scrap) }
   claim result.sum(scrap => scrap.size()) == shape.size()
   claim every column in 0..max_columns {
     if has_column(shape.columns(), column) {
@@ -287,6 +293,7 @@ pub fn Pattern.scraps(self, shape: Shape) -> List<Shape> {
     }
   }
 
+  proof the_whole_hangs_free(self, shape)
   var scraps = List<Shape>(), rest = shape
   while not rest.is_empty() {
     invariant rest.is_part_of(shape)
@@ -294,6 +301,7 @@ pub fn Pattern.scraps(self, shape: Shape) -> List<Shape> {
       not scrap.is_empty() and scrap.is_part_of(shape) and @is_one_piece(scrap)
     }
 
+    invariant @hangs_free(shape, rest) and every scrap in scraps { @hangs_free(shape, scrap) }
     invariant scraps.sum(scrap => scrap.size()) + rest.size() == shape.size()
     invariant every column in 0..max_columns {
       if has_column(shape.columns(), column) and not has_column(rest.columns(), column) {
@@ -305,6 +313,7 @@ pub fn Pattern.scraps(self, shape: Shape) -> List<Shape> {
 
     proof splitting_makes_progress(self, rest)
     proof splitting_shares_out(self, rest, shape)
+    proof split_parts_hang_free(self, rest, shape)
     (scrap, others) = @split(rest)
     scraps.push(scrap)
     rest = others
@@ -317,6 +326,7 @@ pub fn Pattern.scraps(self, shape: Shape) -> List<Shape> {
 pub fn Pattern.scrap_at(self, shape: Shape, column: Column) -> Shape {
   proved require has_column(shape.columns(), column)
   claim has_column(result.columns(), column)
+  claim @is_one_piece(result) and @hangs_free(shape, result)
 
   scraps = @scraps(shape)
   scraps.first_where(scrap => has_column(scrap.columns(), column))

@@ -390,6 +390,38 @@ proof fn splitting_shares_out(pattern: Pattern, shape: Shape, whole: Shape) {
   columns_within(shape, ~columns)
 }
 
+proof fn the_whole_hangs_free(pattern: Pattern, shape: Shape) {
+  claim pattern.hangs_free(shape, shape)
+
+  columns_cover_each_row(shape)
+}
+
+proof fn loose_columns_hang_free(pattern: Pattern, part: Shape, whole: Shape, columns: Columns) {
+  require pattern.hangs_free(whole, part), pattern.is_loose(part, columns)
+  claim pattern.hangs_free(whole, part.within(columns))
+
+  columns_within(part, columns)
+  looseness_carries_over(pattern, whole, part.columns(), columns)
+}
+
+proof fn looseness_carries_over(pattern: Pattern, shape: Shape, outer: Columns, inner: Columns) {
+  require pattern.is_loose(shape, outer), pattern.is_loose(shape.within(outer), inner)
+  claim pattern.is_loose(shape, outer & inner)
+  claim shape.within(outer).within(inner) == shape.within(outer & inner)
+}
+
+proof fn split_parts_hang_free(pattern: Pattern, part: Shape, whole: Shape) {
+  require pattern.hangs_free(whole, part)
+  claim pattern.hangs_free(whole, pattern.split(part).0)
+  claim pattern.hangs_free(whole, pattern.split(part).1)
+
+  spec columns = pattern.through_first_scrap(part)
+  the_first_scrap_is_loose(pattern, part)
+  the_rest_is_loose(pattern, part, columns)
+  loose_columns_hang_free(pattern, part, whole, columns)
+  loose_columns_hang_free(pattern, part, whole, ~columns)
+}
+
 pub proof fn a_stitch_is_in_a_column(shape: Shape, stitch: Stitch) {
   claim if shape.has(stitch) { has_column(shape.columns(), stitch.column) }
 }
