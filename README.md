@@ -69,6 +69,8 @@ These hold for every pattern of colors and cables, and every line of play.
   are small, the computer finds and declares any win that it can force.
 - "Red declares: my win is certain." is said in the round in which it declares, with the tutor on or
   off, and never before. The lines that announce a winner are said only of the side that has won.
+- In a hint, and after red's pull, the tutor says that a side "can force a win" just when the pull
+  that it ranks first leaves only small scraps, and that side can.
 - Once the sweater is knitted, nothing that you type can make the program panic or overflow, and
   every reply comes to an end. In particular, some number always fits between a small scrap's best
   pulls.

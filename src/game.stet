@@ -82,6 +82,10 @@ pub fn Game.reply(edit self) -> List<Option> {
     @shape == old @shape and @turn == old @turn
   }
 
+  // The tutor speaks from these options, so a win that it promises red is a declared one.
+  claim every option in result { option.is_sound(@solver.pattern, old @shape, :red) }
+  claim if result.first() is some(best) and best.is_certain_win(:red) { @has_declared_win }
+
   // Once every scrap is small, the computer finds and declares any win that it can force.
   claim if old @turn == :red
       and is_solvable(@solver.pattern, old @shape)

@@ -8,6 +8,7 @@ import ./names
 import ./picture
 import ./solver
 import ./strategy { Option }
+import ./theory
 import ./tutor { Tutor }
 
 const line_width = 78.0
@@ -223,7 +224,22 @@ fn Session.play_round(edit self, stitch: Stitch, is_explained: Bool) {
 }
 
 fn Session.explain(edit self, shape: Shape, player: Color, options: [Option]) {
-  proved require every option in options { shape.has(option.stitch) }
+  proved require every option in options { option.is_sound(@sweater.pattern, shape, player) }
+
+  // To the player, the tutor's promise of a win is as good as a declaration.
+  claim before Session.say(_, prose) {
+    pattern = old @sweater.pattern
+    left = pattern.pull(shape, options[0].stitch)
+    winner = if theory.can_force_win(pattern, left, player.other()) {
+      player.other()
+    } else {
+      player
+    }
+
+    is_exact = solver.is_solvable(pattern, left)
+    prose.ends_with("blue can force a win.") == (is_exact and winner == :blue)
+      and prose.ends_with("red can force a win.") == (is_exact and winner == :red)
+  }
 
   @say("Tutor: {tutor.reasoning(player, options)}")
   @output += @tutor.option_table(shape, player, options)

@@ -23,8 +23,16 @@ pub spec fn is_known_to_win(pattern: Pattern, shape: Shape, player: Color, stitc
   is_solvable(pattern, left) and not can_force_win(pattern, left, player.other())
 }
 
+// The option is a legal pull, and is right about whether its sum is exact and its win certain.
+pub spec fn Option.is_sound(self, pattern: Pattern, shape: Shape, player: Color) -> Bool {
+  pattern.can_pull(shape, player, @stitch)
+    and @leaves.is_exact == is_solvable(pattern, pattern.pull(shape, @stitch))
+    and @is_certain_win(player) == is_known_to_win(pattern, shape, player, @stitch)
+}
+
 fn weigh(edit solver: Solver, shape: Shape, stitch: Stitch) -> Option {
   claim solver.pattern == old solver.pattern and result.stitch == stitch
+  claim result.leaves.is_exact == is_solvable(solver.pattern, solver.pattern.pull(shape, stitch))
   claim every player: Color {
     result.is_certain_win(player) == is_known_to_win(solver.pattern, shape, player, stitch)
   }
@@ -47,11 +55,7 @@ fn weigh(edit solver: Solver, shape: Shape, stitch: Stitch) -> Option {
 pub fn ranked_options(edit solver: Solver, shape: Shape, player: Color) -> List<Option> {
   spec pattern = old solver.pattern
   claim solver.pattern == pattern
-  claim every option in result {
-    pattern.can_pull(shape, player, option.stitch)
-      and option.is_certain_win(player) == is_known_to_win(pattern, shape, player, option.stitch)
-  }
-
+  claim every option in result { option.is_sound(pattern, shape, player) }
   claim every stitch: Stitch {
     if pattern.can_pull(shape, player, stitch) {
       any option in result { option.stitch == stitch }
@@ -67,9 +71,7 @@ pub fn ranked_options(edit solver: Solver, shape: Shape, player: Color) -> List<
   for at, stitch in stitches {
     invariant solver.pattern == pattern and options.size == at
     invariant every done in 0..at {
-      options[done].stitch == stitches[done]
-        and options[done].is_certain_win(player)
-          == is_known_to_win(pattern, shape, player, stitches[done])
+      options[done].stitch == stitches[done] and options[done].is_sound(pattern, shape, player)
     }
 
     options.push(weigh(edit solver, shape, stitch))

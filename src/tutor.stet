@@ -111,9 +111,17 @@ pub fn Tutor.option_table(edit self, shape: Shape, player: Color, options: [Opti
   indented_table(rows, [:left, :left, :left, :left])
 }
 
+// The prose ends by promising a side a win just if this option's sum is exact and gives it one.
+pub spec fn promises_rightly(prose: Str, player: Color, option: Option) -> Bool {
+  winner = if option.is_certain_win(player) { player } else { player.other() }
+  prose.ends_with("blue can force a win.") == (option.leaves.is_exact and winner == :blue)
+    and prose.ends_with("red can force a win.") == (option.leaves.is_exact and winner == :red)
+}
+
 // Says why the first of a player's ranked options was chosen, and what follows from it.
 pub fn reasoning(player: Color, options: [Option]) -> Text {
   require not options.is_empty()
+  claim promises_rightly(result, player, options[0])
 
   best = options[0]
   name = names.of_stitch(best.stitch)
@@ -126,16 +134,29 @@ pub fn reasoning(player: Color, options: [Option]) -> Text {
     "Of {player}'s {options.size} pulls, none leaves it a better sum than {name}."
   }
 
-  other = player.other()
-  outlook = if not best.leaves.is_exact {
-    "A scrap is still too large to solve, so nothing is certain."
-  } else if lead > 0 {
-    "The sum is exact and favors {player}, so {player} can force a win."
-  } else if lead == 0 {
-    "At exactly 0 whoever pulls next runs out first, so {player} can force a win."
-  } else {
-    "The sum is exact and favors {other}, so after that {other} can force a win."
+  "{choice} {outlook(player, best)}"
+}
+
+// Says who can force a win after a player's pull, if that's known.
+fn outlook(player: Color, option: Option) -> Text {
+  claim promises_rightly(result, player, option)
+
+  if not option.leaves.is_exact {
+    doubt = "A scrap is still too large to solve, so nothing is certain."
+    prove not doubt.ends_with("blue can force a win.")
+    prove not doubt.ends_with("red can force a win.")
+    return doubt
   }
 
-  "{choice} {outlook}"
+  lead = strategy.lead(player, option.leaves.worth)
+  other = player.other()
+  (reason, winner) = if lead > 0 {
+    ("The sum is exact and favors {player}, so", player)
+  } else if lead == 0 {
+    ("At exactly 0 whoever pulls next runs out first, so", player)
+  } else {
+    ("The sum is exact and favors {other}, so after that", other)
+  }
+
+  "{reason} {winner} can force a win."
 }
