@@ -59,6 +59,7 @@ These hold for every pattern of colors and cables, and every line of play.
   game accepts any such pull of yours, and nothing but that or `finish` costs you a turn. It has a
   winner just when the side that's next has nothing to pull, and that side has lost. Only leaving ends
   it sooner.
+- A legal pull that you type is made as it was read, and is followed by nothing but red's one reply.
 - A pull in one scrap leaves the others alone, and their worths add up. A scrap can't be split any
   further: across each line between its columns, some stitch hangs from one on the other side.
   Nor is any of it left out: it has every stitch in its columns, and no cable ties those to others.

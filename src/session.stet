@@ -56,6 +56,17 @@ pub spec fn Session.is_between_rounds(self) -> Bool {
   @game.turn == :blue or @game.winner() == :blue
 }
 
+// Since the fabric was `before`, just this stitch has been pulled, and then one of red's if it had
+// any.
+pub spec fn Session.is_one_round_after(self, before: Shape, stitch: Stitch) -> Bool {
+  pattern = @sweater.pattern
+  left = pattern.pull(before, stitch)
+  if @game.turn == :red { return @game.shape == left }
+  any reply: Stitch {
+    pattern.can_pull(left, :red, reply) and @game.shape == pattern.pull(left, reply)
+  }
+}
+
 pub fn Session.greet(edit self) -> List<Text> {
   claim identical(@game, old @game)
 
@@ -81,10 +92,10 @@ pub fn Session.respond(edit self, line: [u8]) -> List<Text> {
     or (commands.parse(line) is some(:pull(stitch))
       and @sweater.pattern.can_pull(old @game.shape, :blue, stitch))
 
-  // A legal pull is always made.
+  // A legal pull is always made, and is followed by nothing but red's reply.
   claim if commands.parse(line) is some(:pull(stitch))
       and @sweater.pattern.can_pull(old @game.shape, :blue, stitch) {
-    not @game.shape.has(stitch)
+    not @game.shape.has(stitch) and @is_one_round_after(old @game.shape, stitch)
   }
 
   // Red pulls only in `play_round`, so a declaration can't be made without being said.
@@ -124,7 +135,7 @@ fn Session.toggle_tutor(edit self) {
 
 fn Session.pull(edit self, stitch: Stitch) {
   claim if old @game.turn == :blue and @sweater.pattern.can_pull(old @game.shape, :blue, stitch) {
-    not @game.shape.has(stitch)
+    not @game.shape.has(stitch) and @is_one_round_after(old @game.shape, stitch)
   }
 
   before = @game.shape
@@ -199,6 +210,7 @@ fn Session.play_round(edit self, stitch: Stitch, is_explained: Bool) {
     == (old @game.turn == :blue and @sweater.pattern.can_pull(old @game.shape, :blue, stitch))
   claim if succeeds {
     @is_between_rounds()
+      and @is_one_round_after(old @game.shape, stitch)
       and not @game.shape.has(stitch)
       and @game.shape.size() < (old @game.shape).size()
   } else {
