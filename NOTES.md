@@ -12,6 +12,12 @@
   default of 1. `--seed 88` is estimated at 1.38 for blue, and is really 0.90 for red. Solving a
   child's sweater while knitting it would take seconds, and an adult's far longer. That, or a better
   estimate, would also change what the seeds knit, against rule 6.
+- **Should red gamble to avoid a certain loss?** Here it takes the best sum, even if that's an exact
+  loss and another pull leaves only an estimate. So does `hint`. With `--seed 44 --edge 0`, red
+  answers h3 with h2, which loses, though e7 would have won. It could rank every estimate above a
+  certain loss instead, which would keep the sums inexact for longer.
+- **Is there a longest line?** Here there's none, and a line takes up to about ten times its size
+  in memory, so endless input with no line break would use it all. A limit would prevent that.
 
 ## Rules that must always hold
 1. Players take turns, and nobody pulls a stitch that's gone or that isn't their own color.
@@ -34,6 +40,9 @@
 - A cable is drawn only while it still ties two columns together.
 - A line that isn't a command or a legal pull costs no turn. Case and extra spaces don't matter, and
   an empty line draws the sweater again.
+- `pull c4` is the same as `c4`, and `?` as `help`. `why c-f` asks about column c, whatever follows
+  the hyphen.
 - The end of the input is the same as `quit`. The exit code is 0 whoever wins, and 2 for a bad option
   or input that can't be read.
-- Stitches are colored only on a terminal, and not if NO_COLOR is set.
+- Stitches are colored only on a terminal, and not if it's a dumb one, or if NO_COLOR is set and
+  isn't empty.

@@ -79,12 +79,13 @@ These hold for every pattern of colors and cables, and every line of play.
 ### Where the proofs stop
 - The claims about words cover those exact sentences, as they're passed to `Session.say`. Wrapping
   and printing them is only tested, and so is the absence of other lines that promise a win.
-- Running out of memory or stack isn't ruled out, though the solver is under 300 calls deep.
+- Running out of memory or stack isn't ruled out, though the solver is under 300 calls deep. A
+  line of input is held whole, however long it is.
 - Knitting isn't proved to end. Its arithmetic, and that the side that's ahead has a stitch to dye,
   are checked as it runs.
-- The proofs take their definitions on trust: "hangs from", "one piece" and a shape's size in
-  src/fabric.stet, and "exact worth" and "force a win" in src/theory.stet. Tests compare them with
-  models that follow each thread and try every line of play.
+- The proofs take their definitions on trust: "hangs from", "one piece", a stitch's color and a
+  shape's stitches and size in src/fabric.stet, and "exact worth" and "force a win" in
+  src/theory.stet. Tests compare them with models that follow each thread and try every line of play.
 
 ## What's only tested
 - What's printed. In whole games, a watcher follows the printed pulls on fabric of its own. It checks
