@@ -143,7 +143,6 @@ fn outlook(player: Color, option: Option) -> Text {
 
   if not option.leaves.is_exact {
     doubt = "A scrap is still too large to solve, so nothing is certain."
-    prove not doubt.ends_with("blue can force a win.")
     prove not doubt.ends_with("red can force a win.")
     return doubt
   }

@@ -416,8 +416,6 @@ proof fn split_parts_hang_free(pattern: Pattern, part: Shape, whole: Shape) {
   claim pattern.hangs_free(whole, pattern.split(part).1)
 
   spec columns = pattern.through_first_scrap(part)
-  the_first_scrap_is_loose(pattern, part)
-  the_rest_is_loose(pattern, part, columns)
   loose_columns_hang_free(pattern, part, whole, columns)
   loose_columns_hang_free(pattern, part, whole, ~columns)
 }
