@@ -15,7 +15,7 @@
 - **Should red gamble to avoid a certain loss?** Here it takes the best sum, even if that's an exact
   loss and another pull leaves only an estimate. So does `hint`. With `--seed 44 --edge 0`, red
   answers h3 with h2, which loses, though e7 would have won. It could rank every estimate above a
-  certain loss instead, which would keep the sums inexact for longer.
+  certain loss instead. That would keep the sums inexact for longer, and may still miss the win.
 - **Is there a longest line?** Here there's none, and a line takes up to about ten times its size
   in memory, so endless input with no line break would use it all. A limit would prevent that.
 
