@@ -1,45 +1,50 @@
 # Notes
 
 ## Open questions about the spec
-- **What does a stitch under a cable hang from?** The spec says that a run forks where cables cross.
-  Here a cable crosses two neighboring stitches, and the stitch under each hangs from both. Losing
-  either one is enough to make it fall.
-- **How small is "small enough to solve"?** Here it's 40 stitches or fewer, whatever the pattern.
-- **Do two people ever play each other?** The spec speaks of the computer as the opponent, so there
-  is one person, who plays blue, against the computer, which plays red.
-- **Must the player be able to win every sweater?** Here only a baby's is sure to be winnable. Of
-  the child's seeds from 0 to 999, at least 9 are lost from the start at an edge of 0, and 2 at the
-  default of 1. `--seed 88` is estimated at 1.38 for blue, and is really 0.90 for red. Solving a
-  child's sweater while knitting it would take seconds, and an adult's far longer. That, or a better
-  estimate, would also change what the seeds knit, against rule 6.
-- **Should red gamble to avoid a certain loss?** Here it takes the best sum, even if that's an exact
-  loss and another pull leaves only an estimate. So does `hint`. With `--seed 44 --edge 0`, red
-  answers h3 with h2, which loses, though e7 would have won. It could rank every estimate above a
-  certain loss instead. That would keep the sums inexact for longer, and may still miss the win.
-- **Is there a longest line?** Here there's none, and a line takes up to about ten times its size
-  in memory, so endless input with no line break would use it all. A limit would prevent that.
+None.
 
 ## Rules that must always hold
 1. Players take turns, and nobody pulls a stitch that's gone or that isn't their own color.
-2. A pull removes exactly the stitches that hang from it, and at least one.
-3. Whoever has nothing left to pull on their turn loses, and the game ends in no other way, unless
-   the player leaves.
+2. A pull removes exactly the stitches that hang from it, and at least one. A stitch under a cable
+   hangs from both of the crossed stitches, so losing either one makes it fall.
+3. Whoever has nothing left to pull on their turn loses, and a game ends in no other way, unless
+   the player leaves it by quitting or by `retry`.
 4. A scrap that's small enough to solve gets its exact value, and every other value is labeled an
-   estimate.
-5. A win that the computer declares certain is never lost.
+   estimate. Small means 40 stitches or fewer, whatever the pattern.
+5. A win that the computer declares certain is never lost. `retry` starts another game, to which
+   the declaration carries over only if it was made in a kept round.
 6. The same seed, size and edge always knit the same sweater.
+7. A pull is called a blunder only if the player could force a win before it and can't after it.
+   Once all scraps are small, every such pull is called one.
+8. After `retry`, everything answers as in a fresh game in which only the kept rounds were played,
+   with the tutor set the same.
+9. Every sum in a verdict or a review is labeled an estimate just when it is one.
 
 ## Other rules
-- The player always pulls first, and a pull can't be undone.
+- One person plays blue against the computer, and always pulls first.
 - The sweater starts with the player ahead by the edge plus 1/4 to 3/4 of a move. On the child and
-  adult sizes that's an estimate, which can be off by over two moves.
+  adult sizes that's an estimate, which can be off by over two moves. So a rare large sweater, such
+  as `--seed 88`, may be lost from the start.
 - The computer prefers a certain win to any estimate. Otherwise it leaves the best sum that it can,
-  and of equal pulls it takes the lowest, and then the leftmost.
-- The computer declares a certain win once, even if the tutor is off. It never resigns.
+  and of equal pulls it takes the lowest, and then the leftmost. `hint` ranks pulls the same way.
+- Neither red nor `hint` gambles to avoid a certain loss. The best sum comes first even if it's an
+  exact loss, and another pull leaves only an estimate.
+- The computer declares a certain win once, even if the tutor is off. A declaration that carries
+  over a `retry` isn't said again. It never resigns.
+- Each of the player's pulls, even one that `finish` makes, gets the first verdict that fits of
+  `blunder`, `unsure`, `best` and `loose`. It's printed only for a typed pull with the tutor on, but
+  `review` always has it.
+- A verdict names the pull that `hint` would have put first, unless that pull was made or the
+  verdict is `best`.
+- `retry` takes a round's number in digits, or nothing for the latest round. Anything else after it,
+  such as `+1` or `1 2`, is refused like a round that wasn't played. Retries have no limit.
+- The program stays after a win or a loss, and announces the winner once each time that a game ends.
+  `hint`, `finish` and a pull of any stitch, even a red or missing one, then get "The game is over."
 - The tutor gives a pull's cost as "unknown" in a scrap that's too large to solve.
 - A cable is drawn only while it still ties two columns together.
 - A line that isn't a command or a legal pull costs no turn. Case and extra spaces don't matter, and
   an empty line draws the sweater again.
+- A line has no longest length.
 - `pull c4` is the same as `c4`, and `?` as `help`. `why c-f` asks about column c, whatever follows
   the hyphen.
 - The end of the input is the same as `quit`. The exit code is 0 whoever wins, and 2 for a bad option
