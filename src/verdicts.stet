@@ -1,0 +1,52 @@
+// Judges one of the player's pulls, by comparing it with the others that they could have made.
+import ./fabric { Pattern, Shape, Stitch }
+import ./solver { Solver, is_solvable }
+import ./strategy
+import ./theory { can_force_win }
+
+pub type Verdict = blunder | unsure | best | loose
+
+// `advice` is the pull that the tutor would have made instead, if it would have made another.
+pub data Judgment { verdict: Verdict, advice: Stitch? }
+
+// The player could force a win before this pull, and can't after it.
+pub spec fn throws_away_a_win(pattern: Pattern, shape: Shape, stitch: Stitch) -> Bool {
+  can_force_win(pattern, shape, :blue) and can_force_win(pattern, pattern.pull(shape, stitch), :red)
+}
+
+pub fn judge(edit solver: Solver, shape: Shape, stitch: Stitch) -> Judgment {
+  proved require solver.pattern.can_pull(shape, :blue, stitch)
+  spec pattern = old solver.pattern
+  claim solver.pattern == pattern
+
+  // Nobody is blamed for a win that they didn't have, or that they still have.
+  claim if result.verdict == :blunder { throws_away_a_win(pattern, shape, stitch) }
+
+  // Once every scrap is small, no blunder is missed.
+  claim if is_solvable(pattern, shape) and throws_away_a_win(pattern, shape, stitch) {
+    result.verdict == :blunder
+  }
+
+  claim (result.verdict == :unsure)
+    == (result.verdict != :blunder and not is_solvable(pattern, shape))
+
+  options = strategy.ranked_options(edit solver, shape, :blue)
+  made = options.first_where(option => option.stitch == stitch)
+    else panic("every legal pull is an option")
+  first = options[0]
+  is_certain_loss = made.leaves.is_exact and made.leaves.worth < 0
+  verdict: Verdict = if is_certain_loss and first.is_certain_win(:blue) {
+    :blunder
+  } else if not solver.appraise(shape).is_exact {
+    :unsure
+  } else if options.all(option => option.leaves.worth <= made.leaves.worth) {
+    :best
+  } else {
+    :loose
+  }
+
+  Judgment {
+    verdict,
+    advice: if verdict is :best or first.stitch == stitch { none } else { first.stitch },
+  }
+}
