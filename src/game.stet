@@ -4,17 +4,24 @@ import ./solver { Solver, is_solvable }
 import ./strategy { Option }
 import ./theory { can_force_win }
 
+// The player's pull and any reply, with how the game stood just before them.
+pub data Round { before: Shape, had_declared_win: Bool, pull: Stitch, reply: Stitch? }
+
 pub type Game {
   pub readonly solver: Solver,
   pub readonly shape: Shape,
   pub readonly turn: Color,
   pub readonly has_declared_win: Bool,  // The computer has said that its win is certain.
+  pub readonly rounds: List<Round>,
 }
   // A declared win is one that the computer can force, and that it can see all the way to.
   claim if @has_declared_win {
     is_solvable(@solver.pattern, @shape)
       and can_force_win(@solver.pattern, @shape, @turn) == (@turn == :red)
   }
+
+  claim every round in @rounds { @solver.pattern.can_pull(round.before, :blue, round.pull) }
+  claim if @turn == :red { not @rounds.is_empty() }
 
   // A declaration is never taken back.
   claim every method { @has_declared_win or not old @has_declared_win }
@@ -26,7 +33,7 @@ pub type Refusal = out_of_turn | missing | wrong_color
 pub fn Game.new(pattern: Pattern, shape: Shape) -> Game {
   claim result.solver.pattern == pattern and result.shape == shape and result.turn == :blue
 
-  Game { solver: Solver(pattern), shape, turn: :blue, has_declared_win: false }
+  Game { solver: Solver(pattern), shape, turn: :blue, has_declared_win: false, rounds: [] }
 }
 
 // Whoever has nothing left to pull loses.
@@ -54,10 +61,29 @@ pub fn Game.pull(edit self, stitch: Stitch) {
     @shape == @solver.pattern.pull(old @shape, stitch) and @turn == :red
   }
 
+  claim if succeeds {
+    @rounds
+      == old @rounds + [
+        Round {
+          before: old @shape,
+          had_declared_win: old @has_declared_win,
+          pull: stitch,
+          reply: none,
+        },
+      ]
+  }
+
   claim if fails { identical(self, old self) }
 
   if @refusal(stitch) is some(reason) { fail reason }
   proof solver.stays_solvable(@solver.pattern, @shape, stitch)
+  @rounds.push(Round {
+    before: @shape,
+    had_declared_win: @has_declared_win,
+    pull: stitch,
+    reply: none,
+  })
+
   @shape = @solver.pattern.pull(@shape, stitch)
   @turn = :red
 }
@@ -80,6 +106,13 @@ pub fn Game.reply(edit self) -> List<Option> {
       and @turn == :blue
   } else {
     @shape == old @shape and @turn == old @turn
+  }
+
+  // The reply completes the latest round, and the earlier ones stay as they were.
+  claim if result.first() is some(best) and (old @rounds).last() is some(latest) {
+    @rounds == (old @rounds)[..(old @rounds).size - 1] + [Round { ..latest, reply: best.stitch }]
+  } else {
+    @rounds == old @rounds
   }
 
   // The tutor speaks from these options, so a win that it promises red is a declared one.
@@ -106,6 +139,7 @@ pub fn Game.reply(edit self) -> List<Option> {
   if options.first() is some(best) {
     @shape = @solver.pattern.pull(@shape, best.stitch)
     @turn = :blue
+    @rounds[@rounds.size - 1].reply = best.stitch
     if best.is_certain_win(:red) { @has_declared_win = true }
   }
 

@@ -35,6 +35,19 @@ test "whoever has nothing to pull on their turn loses" {
   expect game.reply().is_empty()
 }
 
+test "each round is recorded with any reply, and a refused pull isn't one" {
+  var game = game_on("# # o")
+  game.pull(top(1))
+  _ = game.reply()
+  expect game.pull(top(1)) fails :missing
+  game.pull(top(0))
+  _ = game.reply()
+  expect game.rounds == [
+    Round { before: drawn("# # o").shape, had_declared_win: false, pull: top(1), reply: top(2) },
+    Round { before: drawn("#").shape, had_declared_win: false, pull: top(0), reply: none },
+  ]
+}
+
 // Tries every pull by the player, at every turn.
 fn check_every_line(edit seen: Set<(Shape, Bool)>, game: Game) {
   if seen.has((game.shape, game.has_declared_win)) { return }
