@@ -17,6 +17,7 @@ Type `f4`, and the computer replies. Loose yarn (`~`) shows what has just unrave
 runs under each scrap.
 
     You pull f4.
+    Round 1: best. f4 leaves 1 11/32 for blue.
     Red pulls c4.
     Tutor: Of red's 13 pulls, none leaves it a better sum than c4. The sum is
     exact and favors blue, so after that blue can force a win.
@@ -51,6 +52,23 @@ runs under each scrap.
 | `--seed N` | Which sweater to knit. Without it, you get a random one. |
 | `--size NAME` | `baby` has 28 stitches, `child` (the default) has 68, and `adult` has 112. |
 | `--edge N` | Your head start in spare moves, from 0 to 3. The default is 1, and 0 forgives almost nothing. It's exact on `baby`. On `child` and `adult` it's an estimate, so a rare sweater is lost from the start. |
+
+### Learning from your pulls
+A round is your pull and any reply, numbered from 1. Each of your pulls gets the first verdict that
+fits.
+
+| Verdict | Meaning |
+|-|-|
+| `blunder` | It leaves an exact sum for red, and another pull would have left an exact sum of 0 or for blue. |
+| `unsure` | Before it, some scrap was too large to solve. |
+| `best` | No pull would have left you a better sum. |
+| `loose` | Any other pull. |
+
+With the tutor on, a pull that you type is judged at once. The verdict names the pull that `hint`
+would have put first, unless you made it or yours was `best`.
+
+    Round 2: blunder. a1 leaves 2 1/16 for red. I'd have pulled b4, which leaves 1
+    5/16 for blue.
 
 ## What's proved
 These hold for every pattern of colors and cables, and every line of play.

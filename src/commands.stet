@@ -22,6 +22,15 @@ pub const help = """
   Every pull costs its side something. If the exact sum after your pull is 0 or
   favors you, you can force a win.
 
+  A round is your pull and any reply. Your pull gets the first verdict that fits:
+
+    blunder  it leaves an exact sum for red, and another pull was a certain win
+    unsure   before it, some scrap was too large to solve
+    best     no pull would have left you a better sum
+    loose    any other pull
+
+  You can type:
+
     c4      pull the stitch in column c and row 4
     try c4  see what any stitch would unravel, without pulling it
     why c   ask how the scrap in column c gets its worth

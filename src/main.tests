@@ -126,6 +126,7 @@ test "a round on a known seed, as in README.md" with scenarios {
 
     Your pull?
     You pull f4.
+    Round 1: best. f4 leaves 1 11/32 for blue.
     Red pulls c4.
     Tutor: Of red's 13 pulls, none leaves it a better sum than c4. The sum is
     exact and favors blue, so after that blue can force a win.

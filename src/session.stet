@@ -225,6 +225,9 @@ fn Session.play_round(edit self, stitch: Stitch, is_explained: Bool) {
   start = @game.shape
   @game.pull(stitch)
   @narrate("You pull", stitch, start)
+  if is_explained {
+    @say("Round {@game.rounds.size}: {@tutor.verdict_text(start, stitch)}")
+  }
 
   before_reply = @game.shape
   had_declared_win = @game.has_declared_win

@@ -1,4 +1,5 @@
 import ./samples { drawn }
+import ./verdicts
 
 fn session_on(drawing: Str) -> Session {
   sample = drawn(drawing)
@@ -81,13 +82,14 @@ test "try, why and hint answer without making a pull" {
   expect session.game.shape == session.sweater.shape
 }
 
-test "help lists every command, and costs no turn" {
+test "help lists every command and verdict, and costs no turn" {
   var session = session_on("# o")
   [help, "Your pull?"] = session.respond(each("help", "?")) else panic("help, and then a prompt")
   for word in ["c4", "try", "why", "hint", "finish", "show", "tutor", "help", "quit"] {
     expect help.contains("\n  {word} ")
   }
 
+  for verdict in verdicts.Verdict.all { expect help.contains("\n  {verdict} ") }
   expect session.game.shape == session.sweater.shape
 }
 
@@ -101,4 +103,61 @@ test "a stitch or a column that has unraveled is as missing as one that was neve
 test "finish wins a sweater that's exactly in blue's favor" {
   var session = Session(knitting.knit(each(0..5), :baby, 0), false)
   expect session.respond("finish").last() == "Red has nothing left to pull. You win!"
+}
+
+// Types some lines on the sweater in README.md.
+fn session_after(lines: [Str]) -> Session {
+  var session = Session(knitting.knit(3, :baby, 1), false)
+  for line in lines { _ = session.respond(line) }
+  session
+}
+
+// Returns a reply on one line, so that wrapping doesn't matter.
+fn Session.answer(edit self, line: Str) -> Text { @respond(line).join(" ") }
+
+test "a typed pull is judged just after it's told, and before red's" {
+  var session = session_after([])
+  expect session.respond("f4")[..3]
+    == ["You pull f4.", "Round 1: best. f4 leaves 1 11/32 for blue.", "Red pulls c4."]
+  blunder = session.respond("a1")
+  expect blunder.join("\n").contains(
+    "\nRound 2: blunder. a1 leaves 2 1/16 for red. I'd have pulled b4, which leaves 1\n"
+      + "5/16 for blue.\nRed pulls f3"
+  )
+  expect blunder.has("Red declares: my win is certain.")
+  expect session.respond("g4").has("Round 3: best. g4 leaves 2 1/16 for red.")
+}
+
+test "a pull that wins the game is judged too" {
+  var session = session_on("# # / o")
+  expect session.respond("a1")[1] == "Round 1: best. a1 leaves 1 for blue."
+}
+
+test "no verdict is printed with the tutor off, or by finish" {
+  var session = session_after(["tutor"])
+  for pull in ["f4", "a1", "g4"] { expect not session.answer(pull).contains("Round") }
+  session = session_after(["f4", "a1"])
+  expect not session.answer("finish").contains("Round")
+}
+
+// Returns the verdict on a game's first pull, after its "Round 1: ".
+fn first_verdict(sweater: Sweater, pull: Str) -> Text {
+  var session = Session(sweater, false)
+  answer = session.answer(pull)
+  rest = answer.cut_text(" Round 1: ").1 else panic("a verdict")
+  rest.cut_text(" Red pulls").0
+}
+
+test "a loose pull is compared with the one that hint puts first" {
+  expect first_verdict(knitting.knit(3, :baby, 1), "c3")
+    == "loose. c3 leaves 1 21/64 for blue. I'd have pulled f4, which leaves 1 11/32 for blue."
+  expect first_verdict(knitting.knit(6, :baby, 0), "c3")
+    == "loose. c3 leaves 0. I'd have pulled b4, which leaves 9/16 for blue."
+}
+
+test "on a sweater that's too large to solve, a pull is unsure unless it's a known blunder" {
+  expect first_verdict(knitting.knit(44, :child, 0), "h3")
+    == "unsure. h3 leaves 0.62 for blue (estimate). I'd have pulled g3, which leaves 3/512 for blue."
+  expect first_verdict(knitting.knit(0, :child, 1), "g1")
+    == "blunder. g1 leaves 91/256 for red. I'd have pulled f3, which leaves 1 165/256 for blue."
 }

@@ -1,9 +1,10 @@
-// Explains what the scraps are worth, and why a pull is good.
+// Explains what the scraps are worth, why a pull is good, and how the player's pulls compare.
 import unicode
-import ./fabric { Color, Pattern, Shape }
+import ./fabric { Color, Pattern, Shape, Stitch }
 import ./names
 import ./solver { Appraisal, Solver }
 import ./strategy { Option }
+import ./verdicts
 import ./worth
 
 const estimate_label = " (estimate)"
@@ -158,4 +159,21 @@ fn outlook(player: Color, option: Option) -> Text {
   }
 
   "{reason} {winner} can force a win."
+}
+
+// Judges a pull that the player made, and names any that the tutor would have made instead.
+pub fn Tutor.verdict_text(edit self, shape: Shape, stitch: Stitch) -> Text {
+  proved require @solver.pattern.can_pull(shape, :blue, stitch)
+
+  judgment = verdicts.judge(edit @solver, shape, stitch)
+  text = "{judgment.verdict}. {names.of_stitch(stitch)} leaves {@sum_left_by(shape, stitch)}."
+  advice = judgment.advice else return text
+  "{text} I'd have pulled {names.of_stitch(advice)}, which leaves {@sum_left_by(shape, advice)}."
+}
+
+fn Tutor.sum_left_by(edit self, shape: Shape, stitch: Stitch) -> Text {
+  claim solver.is_solvable(@solver.pattern, @solver.pattern.pull(shape, stitch))
+    != result.ends_with(" (estimate)")
+
+  @sum_text(@solver.pattern.pull(shape, stitch))
 }
