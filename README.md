@@ -44,6 +44,7 @@ runs under each scrap.
 | `why c` | ask how the scrap in column c gets its worth |
 | `hint` | ask for your best pulls |
 | `finish` | let the tutor play the rest of the game for you |
+| `review` | list the rounds, with a verdict on each of your pulls |
 | `tutor` | turn the tutor off or on |
 | `show`, `help`, `quit` | draw the sweater again, read the rules, or leave |
 
@@ -69,6 +70,15 @@ would have put first, unless you made it or yours was `best`.
 
     Round 2: blunder. a1 leaves 2 1/16 for red. I'd have pulled b4, which leaves 1
     5/16 for blue.
+
+`review` has every verdict, even with the tutor off and for the pulls that `finish` made. Leaves is
+the sum after your pull, Tutor is the pull that the verdict names, and Red is the reply.
+
+      Round  You  Verdict  Leaves            Tutor  Red
+          1  f4   best     1 11/32 for blue  -      c4
+          2  a1   blunder  2 1/16 for red    b4     f3
+          3  g4   best     2 1/16 for red    -      e4
+    You threw away a win in round 2. Type retry 2 to try it again.
 
 ## What's proved
 These hold for every pattern of colors and cables, and every line of play.

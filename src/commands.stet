@@ -8,6 +8,7 @@ pub type Command =
   | why(Column)
   | hint
   | finish
+  | review
   | show
   | tutor
   | help
@@ -36,6 +37,7 @@ pub const help = """
     why c   ask how the scrap in column c gets its worth
     hint    ask for your best pulls
     finish  let the tutor play the rest of the game for you
+    review  list the rounds, with a verdict on each of your pulls
     show    draw the sweater again
     tutor   turn the tutor off or on
     help    print this
@@ -49,6 +51,7 @@ pub fn parse(line: [u8]) -> Command? {
     [] | ["show"] => :show
     ["hint"] => :hint
     ["finish"] => :finish
+    ["review"] => :review
     ["tutor"] => :tutor
     ["help"] | ["?"] => :help
     ["quit"] => :quit

@@ -18,6 +18,8 @@ const declaration = "Red declares: my win is certain."
 const blue_has_won = "Red has nothing left to pull. You win!"
 const red_has_won = "You have nothing left to pull. Red wins."
 
+const no_rounds = "No round has been played."
+
 pub type Session {
   sweater: Sweater,
   game: Game,
@@ -107,6 +109,7 @@ pub fn Session.respond(edit self, line: [u8]) -> List<Text> {
     some(:why(column)) => @explain_scrap(column)
     some(:hint) => @explain(@game.shape, :blue, @tutor.options(@game.shape, :blue))
     some(:finish) => @finish()
+    some(:review) => @review()
     some(:show) => @show(@game.shape)
     some(:tutor) => @toggle_tutor()
     some(:help) => @output.push(commands.help)
@@ -193,6 +196,18 @@ fn Session.finish(edit self) {
   }
 
   @show(@game.shape)
+}
+
+// Judges the pulls only now, so that a game with the tutor off doesn't wait for verdicts.
+fn Session.review(edit self) {
+  if @game.rounds.is_empty() { return @say(no_rounds) }
+  review = @tutor.review(@game.rounds)
+  @output += review.lines
+  if review.blunder is some(number) {
+    @say("You threw away a win in round {number}. Type retry {number} to try it again.")
+  } else {
+    @say("No pull is known to have thrown away a win.")
+  }
 }
 
 fn Session.refuse(edit self, stitch: Stitch, reason: game.Refusal) {

@@ -85,7 +85,7 @@ test "try, why and hint answer without making a pull" {
 test "help lists every command and verdict, and costs no turn" {
   var session = session_on("# o")
   [help, "Your pull?"] = session.respond(each("help", "?")) else panic("help, and then a prompt")
-  for word in ["c4", "try", "why", "hint", "finish", "show", "tutor", "help", "quit"] {
+  for word in ["c4", "try", "why", "hint", "finish", "review", "show", "tutor", "help", "quit"] {
     expect help.contains("\n  {word} ")
   }
 
@@ -160,4 +160,28 @@ test "on a sweater that's too large to solve, a pull is unsure unless it's a kno
     == "unsure. h3 leaves 0.62 for blue (estimate). I'd have pulled g3, which leaves 3/512 for blue."
   expect first_verdict(knitting.knit(0, :child, 1), "g1")
     == "blunder. g1 leaves 91/256 for red. I'd have pulled f3, which leaves 1 165/256 for blue."
+}
+
+test "review lists the rounds and names the blunder, with the tutor on or off" {
+  var session = session_after([each("show", "tutor"), "f4", "a1", "g4"])
+  before = session.game.shape
+  expect session.respond("review").join("\n") == """
+      Round  You  Verdict  Leaves            Tutor  Red
+          1  f4   best     1 11/32 for blue  -      c4
+          2  a1   blunder  2 1/16 for red    b4     f3
+          3  g4   best     2 1/16 for red    -      e4
+    You threw away a win in round 2. Type retry 2 to try it again.
+    Your pull?
+    """
+  expect session.game.shape == before
+}
+
+test "before any round, there's nothing to review" {
+  var session = session_after(["c1", "try f4"])
+  expect session.respond("review") == ["No round has been played.", "Your pull?"]
+}
+
+test "a review with no blunder says so" {
+  var session = session_after(["c3"])
+  expect session.respond("review")[2] == "No pull is known to have thrown away a win."
 }

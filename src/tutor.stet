@@ -1,6 +1,7 @@
 // Explains what the scraps are worth, why a pull is good, and how the player's pulls compare.
 import unicode
 import ./fabric { Color, Pattern, Shape, Stitch }
+import ./game { Round }
 import ./names
 import ./solver { Appraisal, Solver }
 import ./strategy { Option }
@@ -170,6 +171,33 @@ pub fn Tutor.verdict_text(edit self, shape: Shape, stitch: Stitch) -> Text {
   advice = judgment.advice else return text
   "{text} I'd have pulled {names.of_stitch(advice)}, which leaves {@sum_left_by(shape, advice)}."
 }
+
+// A table of the rounds, and the number of the one that has a blunder. A game has at most one,
+// since red never gives a win back.
+pub data Review { lines: List<Text>, blunder: Int? }
+
+pub fn Tutor.review(edit self, rounds: [Round]) -> Review {
+  proved require every round in rounds { @solver.pattern.can_pull(round.before, :blue, round.pull) }
+
+  var rows: List<List<Text>> = [["Round", "You", "Verdict", "Leaves", "Tutor", "Red"]]
+  var blunder: Int? = none
+  for at, round in rounds {
+    judgment = verdicts.judge(edit @solver, round.before, round.pull)
+    if judgment.verdict is :blunder { blunder = at + 1 }
+    rows.push([
+      "{at + 1}",
+      names.of_stitch(round.pull),
+      "{judgment.verdict}",
+      @sum_left_by(round.before, round.pull),
+      name_or_dash(judgment.advice),
+      name_or_dash(round.reply),
+    ])
+  }
+
+  Review { lines: indented_table(rows, [:right]), blunder }
+}
+
+fn name_or_dash(stitch: Stitch?) -> Text { names.of_stitch(stitch else return "-") }
 
 fn Tutor.sum_left_by(edit self, shape: Shape, stitch: Stitch) -> Text {
   claim solver.is_solvable(@solver.pattern, @solver.pattern.pull(shape, stitch))
