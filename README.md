@@ -45,6 +45,7 @@ runs under each scrap.
 | `hint` | ask for your best pulls |
 | `finish` | let the tutor play the rest of the game for you |
 | `review` | list the rounds, with a verdict on each of your pulls |
+| `retry 2` | start again from just before round 2, or with no number the latest |
 | `tutor` | turn the tutor off or on |
 | `show`, `help`, `quit` | draw the sweater again, read the rules, or leave |
 
@@ -79,6 +80,10 @@ the sum after your pull, Tutor is the pull that the verdict names, and Red is th
           2  a1   blunder  2 1/16 for red    b4     f3
           3  g4   best     2 1/16 for red    -      e4
     You threw away a win in round 2. Type retry 2 to try it again.
+
+`retry 2` leaves this game, and starts another on the same sweater that keeps round 1 and forgets
+the rest. Red's declaration of a certain win carries over only if it was made in a kept round. You
+can retry as often as you like.
 
 ## What's proved
 These hold for every pattern of colors and cables, and every line of play.

@@ -9,10 +9,14 @@ pub type Command =
   | hint
   | finish
   | review
+  | retry(RoundChoice)
   | show
   | tutor
   | help
   | quit
+
+// What follows `retry`. Even if it's no number, the player is told which rounds there are.
+pub type RoundChoice = latest | numbered(Int) | unreadable
 
 pub const help = """
   You pull blue stitches, and the computer pulls red ones. A pulled stitch
@@ -32,16 +36,17 @@ pub const help = """
 
   You can type:
 
-    c4      pull the stitch in column c and row 4
-    try c4  see what any stitch would unravel, without pulling it
-    why c   ask how the scrap in column c gets its worth
-    hint    ask for your best pulls
-    finish  let the tutor play the rest of the game for you
-    review  list the rounds, with a verdict on each of your pulls
-    show    draw the sweater again
-    tutor   turn the tutor off or on
-    help    print this
-    quit    leave the game
+    c4       pull the stitch in column c and row 4
+    try c4   see what any stitch would unravel, without pulling it
+    why c    ask how the scrap in column c gets its worth
+    hint     ask for your best pulls
+    finish   let the tutor play the rest of the game for you
+    review   list the rounds, with a verdict on each of your pulls
+    retry 2  start again from just before round 2, or with no number the latest
+    show     draw the sweater again
+    tutor    turn the tutor off or on
+    help     print this
+    quit     leave the game
   """
 
 // Ignores case and extra spaces. An empty line shows the sweater.
@@ -52,6 +57,9 @@ pub fn parse(line: [u8]) -> Command? {
     ["hint"] => :hint
     ["finish"] => :finish
     ["review"] => :review
+    ["retry"] => :retry(:latest)
+    ["retry", digits] if digits.parse_digits(10) is some(number) => :retry(:numbered(number))
+    ["retry", ..] => :retry(:unreadable)
     ["tutor"] => :tutor
     ["help"] | ["?"] => :help
     ["quit"] => :quit
@@ -66,3 +74,4 @@ expect parse("  PULL  C4 ") == :pull(Stitch { row: 3, column: 2 })
 expect parse("") == :show
 expect parse("c4 c5") is none
 expect parse("why c-f") == :why(2)
+expect parse(" Retry  12") == :retry(:numbered(12))

@@ -20,6 +20,14 @@ pub type Game {
       and can_force_win(@solver.pattern, @shape, @turn) == (@turn == :red)
   }
 
+  // The same was true before each round, so a game can start again from any of them.
+  claim every round in @rounds {
+    if round.had_declared_win {
+      is_solvable(@solver.pattern, round.before)
+        and not can_force_win(@solver.pattern, round.before, :blue)
+    }
+  }
+
   claim every round in @rounds { @solver.pattern.can_pull(round.before, :blue, round.pull) }
   claim if @turn == :red { not @rounds.is_empty() }
 
@@ -34,6 +42,23 @@ pub fn Game.new(pattern: Pattern, shape: Shape) -> Game {
   claim result.solver.pattern == pattern and result.shape == shape and result.turn == :blue
 
   Game { solver: Solver(pattern), shape, turn: :blue, has_declared_win: false, rounds: [] }
+}
+
+// Rounds are numbered from 1.
+pub fn Game.has_round(self, number: Int) -> Bool { 1 <= number <= @rounds.size }
+
+// Returns another game, which stands where this one did just before a round.
+pub fn Game.before_round(self, number: Int) -> Game {
+  proved require @has_round(number)
+
+  round = @rounds[number - 1]
+  Game {
+    solver: @solver,
+    shape: round.before,
+    turn: :blue,
+    has_declared_win: round.had_declared_win,
+    rounds: @rounds[..number - 1],
+  }
 }
 
 // Whoever has nothing left to pull loses.

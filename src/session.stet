@@ -1,6 +1,6 @@
 // The conversation with the player. It takes a line and returns lines, and uses no ports.
 import unicode/wrapping
-import ./commands
+import ./commands { RoundChoice }
 import ./fabric { Color, Column, Shape, Stitch }
 import ./game { Game }
 import ./knitting { Sweater }
@@ -33,8 +33,10 @@ pub type Session {
   claim @game.solver.pattern == @sweater.pattern and @tutor.solver.pattern == @sweater.pattern
   claim not @sweater.shape.is_empty()
 
-  // The game is never swapped for one in which red hasn't declared.
-  claim every method { @game.has_declared_win or not old @game.has_declared_win }
+  // Only `retry` swaps the game for one in which red hasn't declared.
+  claim every method except [respond, retry] {
+    @game.has_declared_win or not old @game.has_declared_win
+  }
 
 pub fn Session.new(sweater: Sweater, is_colored: Bool) -> Session {
   proved require not sweater.shape.is_empty()
@@ -88,9 +90,14 @@ pub fn Session.respond(edit self, line: [u8]) -> List<Text> {
   // Only `quit` ends a game that has no winner.
   claim @is_over() == (@game.winner() is not none or commands.parse(line) == :quit)
 
-  // Only `finish` and a legal pull cost a turn.
+  // A declaration stands, unless the player leaves this game by `retry`.
+  claim if old @game.has_declared_win and commands.parse(line) is not some(:retry(_)) {
+    @game.has_declared_win
+  }
+
+  // Only `finish` and a legal pull cost a turn, and only `retry` goes back.
   claim (@game.shape == old @game.shape and @game.turn == old @game.turn)
-    or commands.parse(line) == :finish
+    or commands.parse(line) is some(:finish | :retry(_))
     or (commands.parse(line) is some(:pull(stitch))
       and @sweater.pattern.can_pull(old @game.shape, :blue, stitch))
 
@@ -110,6 +117,7 @@ pub fn Session.respond(edit self, line: [u8]) -> List<Text> {
     some(:hint) => @explain(@game.shape, :blue, @tutor.options(@game.shape, :blue))
     some(:finish) => @finish()
     some(:review) => @review()
+    some(:retry(choice)) => @retry(choice)
     some(:show) => @show(@game.shape)
     some(:tutor) => @toggle_tutor()
     some(:help) => @output.push(commands.help)
@@ -208,6 +216,25 @@ fn Session.review(edit self) {
   } else {
     @say("No pull is known to have thrown away a win.")
   }
+}
+
+// Returns the number of the round that the player means, if it has been played.
+fn Session.chosen_round(self, choice: RoundChoice) -> Int? {
+  number = match choice {
+    :latest => @game.rounds.size
+    :numbered(typed) => typed
+    :unreadable => return none
+  }
+
+  if @game.has_round(number) { number } else { none }
+}
+
+fn Session.retry(edit self, choice: RoundChoice) {
+  if @game.rounds.is_empty() { return @say(no_rounds) }
+  number = @chosen_round(choice) else return @say("Choose a round from 1 to {@game.rounds.size}.")
+  @game = @game.before_round(number)
+  @say("Back to round {number}.")
+  @show(@game.shape)
 }
 
 fn Session.refuse(edit self, stitch: Stitch, reason: game.Refusal) {

@@ -85,7 +85,9 @@ test "try, why and hint answer without making a pull" {
 test "help lists every command and verdict, and costs no turn" {
   var session = session_on("# o")
   [help, "Your pull?"] = session.respond(each("help", "?")) else panic("help, and then a prompt")
-  for word in ["c4", "try", "why", "hint", "finish", "review", "show", "tutor", "help", "quit"] {
+  for word in [
+    "c4", "try", "why", "hint", "finish", "review", "retry", "show", "tutor", "help", "quit",
+  ] {
     expect help.contains("\n  {word} ")
   }
 
@@ -176,12 +178,53 @@ test "review lists the rounds and names the blunder, with the tutor on or off" {
   expect session.game.shape == before
 }
 
-test "before any round, there's nothing to review" {
+test "before any round, there's nothing to review or retry" {
   var session = session_after(["c1", "try f4"])
-  expect session.respond("review") == ["No round has been played.", "Your pull?"]
+  expect session.respond(each("review", "retry", "retry 1", "retry x"))
+    == ["No round has been played.", "Your pull?"]
 }
 
 test "a review with no blunder says so" {
   var session = session_after(["c3"])
   expect session.respond("review")[2] == "No pull is known to have thrown away a win."
+}
+
+// Returns the cells of each row under the review's heading.
+fn Session.review_rows(edit self) -> List<List<Text>> {
+  lines = @respond("review").filter(line => line.starts_with("  "))
+  lines[1..].map(line => {
+    line.split_text("  ").filter(cell => not cell.is_blank()).map(cell => "{cell.trim()}")
+  })
+}
+
+test "retry goes back to just before a round, and draws the sweater as show does" {
+  setting = each("show", "tutor")
+  var session = session_after(["f4", "a1", setting, "g4"]), fresh = session_after([setting, "f4"])
+  expect session.respond("retry 2") == ["Back to round 2."] + fresh.respond("show")
+}
+
+test "retry forgets the later rounds" {
+  var session = session_after(["c3", "RETRY 1", "f4"])
+  expect session.respond("g4")[1] == "Round 2: best. g4 leaves 1 5/16 for blue."
+  expect session.review_rows().map(row => row[1]) == ["f4", "g4"]
+}
+
+test "a declaration carries over a retry only if it was made in a kept round" {
+  var session = session_after([]), counts = List<Int>()
+  for line in ["f4", "a1", "g4", "retry", "g4", "retry 2", "a1"] {
+    counts.push(session.answer(line).count("Red declares"))
+  }
+
+  expect counts == [0, 1, 0, 0, 0, 0, 1]
+}
+
+test "retry refuses anything but a round that was played, and changes nothing" {
+  var session = session_after(["f4", "b4"])
+  before = session.respond("show")
+  for choice in ["0", "3", "-1", "x", "99999999999999999999", "+1", "1 2"] {
+    expect session.respond("retry {choice}") == ["Choose a round from 1 to 2.", "Your pull?"]
+  }
+
+  expect session.review_rows().size == 2
+  expect session.respond("show") == before
 }
