@@ -85,6 +85,9 @@ the sum after your pull, Tutor is the pull that the verdict names, and Red is th
 the rest. Red's declaration of a certain win carries over only if it was made in a kept round. You
 can retry as often as you like.
 
+The program stays after a win or a loss, so that you can review and retry. Only `quit` or the end of
+the input leaves it.
+
 ## What's proved
 These hold for every pattern of colors and cables, and every line of play.
 - A pull removes exactly the stitches that hang from it, and at least one.

@@ -34,7 +34,7 @@ fn main() -> u8 {
   print_lines(session.greet())
 
   var input = io.stdin()
-  while not session.is_over() {
+  while not session.has_quit {
     line = input.read_line() catch e { return io.report(2, "thread: {e}") }
     print_lines(session.respond(line else "quit"))
   }

@@ -79,10 +79,12 @@ test "the options choose the sweater, which is a child's with an edge of 1 by de
   })
 }
 
+const leaving = "Type review, retry or quit.\nYou put the sweater down.\n"
+
 // This sweater is estimated at 1.38 for blue. Solved in full, it's worth about 0.90 for red.
 test "the help doesn't promise a head start that a sweater may not have" with scenarios {
   with_tool(() => {
-    expect run_command("--seed 88", input: "finish\n").stdout.ends_with("Red wins.\n")
+    expect run_command("--seed 88", input: "finish\n").stdout.ends_with("Red wins.\n{leaving}")
     expect run_command("--help").stdout.contains("estimate")
   })
 }
@@ -96,14 +98,17 @@ test "the help calls the edge an estimate on just the sizes where it is one" wit
   })
 }
 
-test "the game ends with its result, and exits with 0 whoever wins" with scenarios {
+test "the program stays after the result until the player leaves, and exits with 0 whoever wins"
+    with scenarios {
   (input, ending) = each(
-    ("finish\nhelp\n", "Red has nothing left to pull. You win!\n"),
-    ("a1\nb1\nd1\nfinish\nhelp\n", "You have nothing left to pull. Red wins.\n"),
+    ("finish\n", "Red has nothing left to pull. You win!\n"),
+    ("a1\nb1\nd1\nfinish\n", "You have nothing left to pull. Red wins.\n"),
+    ("f4\na1\nfinish\nretry 2\nb4\nfinish\n", "Red has nothing left to pull. You win!\n"),
   )
+  last_lines = each("", "quit\nhelp\n")
   with_tool(() => {
-    result = run_command("--seed 3 --size baby", input: input)
-    expect result.exit_code == 0 and result.stdout.ends_with(ending)
+    result = run_command("--seed 3 --size baby", input: input + last_lines)
+    expect result.exit_code == 0 and result.stdout.ends_with(ending + leaving)
   })
 }
 

@@ -26,7 +26,7 @@ pub type Session {
   tutor: Tutor,
   is_tutor_on: Bool,
   is_colored: Bool,
-  has_quit: Bool,
+  pub readonly has_quit: Bool,
   output: List<Text>,
 }
   // The picture, the game and the tutor are all about the same sweater.
@@ -53,7 +53,7 @@ pub fn Session.new(sweater: Sweater, is_colored: Bool) -> Session {
   }
 }
 
-pub fn Session.is_over(self) -> Bool { @has_quit or @game.winner() is not none }
+pub fn Session.is_game_over(self) -> Bool { @game.winner() is not none }
 
 // Red replies at once, so it's never left waiting for its turn unless it has lost.
 pub spec fn Session.is_between_rounds(self) -> Bool {
@@ -78,17 +78,18 @@ pub fn Session.greet(edit self) -> List<Text> {
   red = picture.symbol(:red, @is_colored)
   @output.push("You are blue ({blue}), and the computer is red ({red}). Type help for the rules.")
   @show(@game.shape)
+  @announce_any_winner()
   @end_reply()
 }
 
 pub fn Session.respond(edit self, line: [u8]) -> List<Text> {
-  require not @is_over()
+  require not @has_quit
   proved require @is_between_rounds()
   claim @is_between_rounds()
   claim terminates
 
-  // Only `quit` ends a game that has no winner.
-  claim @is_over() == (@game.winner() is not none or commands.parse(line) == :quit)
+  // Only `quit` leaves, whether or not the game has a winner.
+  claim @has_quit == (commands.parse(line) == :quit)
 
   // A declaration stands, unless the player leaves this game by `retry`.
   claim if old @game.has_declared_win and commands.parse(line) is not some(:retry(_)) {
@@ -110,7 +111,9 @@ pub fn Session.respond(edit self, line: [u8]) -> List<Text> {
   // Red pulls only in `play_round`, so a declaration can't be made without being said.
   claim never uses Game.reply except [Session.play_round]
 
+  was_game_over = @is_game_over()
   match commands.parse(line) {
+    some(:pull(_) | :hint | :finish) if was_game_over => @say("The game is over.")
     some(:pull(stitch)) => @pull(stitch)
     some(:preview(stitch)) => @preview(stitch)
     some(:why(column)) => @explain_scrap(column)
@@ -125,15 +128,24 @@ pub fn Session.respond(edit self, line: [u8]) -> List<Text> {
     none => @say("Type a stitch such as c4, or help.")
   }
 
+  if not was_game_over { @announce_any_winner() }
   @end_reply()
 }
 
-// Adds the result or a prompt, and hands over all that has been said.
-fn Session.end_reply(edit self) -> List<Text> {
+fn Session.announce_any_winner(edit self) {
   match @game.winner() {
     some(:blue) => @say(blue_has_won)
     some(:red) => @say(red_has_won)
-    none => @say(if @has_quit { "You put the sweater down." } else { "Your pull?" })
+    none => {}
+  }
+}
+
+// Adds a prompt or a farewell, and hands over all that has been said.
+fn Session.end_reply(edit self) -> List<Text> {
+  if @has_quit {
+    @say("You put the sweater down.")
+  } else {
+    @say(if @is_game_over() { "Type review, retry or quit." } else { "Your pull?" })
   }
 
   replace(edit @output, [])
@@ -195,7 +207,7 @@ fn Session.finish(edit self) {
   proved require @is_between_rounds()
   claim @is_between_rounds()
 
-  while not @is_over() {
+  while not @is_game_over() {
     invariant @is_between_rounds()
     decreases @game.shape.size()
 

@@ -1,6 +1,8 @@
 import ./samples { drawn }
 import ./verdicts
 
+const closing_prompt = "Type review, retry or quit."
+
 fn session_on(drawing: Str) -> Session {
   sample = drawn(drawing)
   Session(Sweater { pattern: sample.pattern, shape: sample.shape }, false)
@@ -22,8 +24,9 @@ test "a pull tells what it unraveled, and how the scrap fell apart" {
 
 test "the player wins when red has nothing to pull" {
   var session = session_on("# # # # / o")
-  expect session.respond("a1").last() == "Red has nothing left to pull. You win!"
-  expect session.is_over()
+  expect session.respond("a1").last_items(2)
+    == ["Red has nothing left to pull. You win!", closing_prompt]
+  expect session.is_game_over()
 }
 
 test "red declares a certain win once, even if the tutor is off, and then wins" {
@@ -32,8 +35,8 @@ test "red declares a certain win once, even if the tutor is off, and then wins" 
   expect session.respond("a1").has("Red declares: my win is certain.")
   last_round = session.respond("b1")
   expect not last_round.has("Red declares: my win is certain.")
-  expect last_round.last() == "You have nothing left to pull. Red wins."
-  expect session.is_over()
+  expect last_round.last_items(2) == ["You have nothing left to pull. Red wins.", closing_prompt]
+  expect session.is_game_over()
 }
 
 test "red declares nothing on an estimate, however far ahead it looks" {
@@ -57,7 +60,8 @@ test "try labels its sum an estimate just when it would leave a scrap of over 40
 
 test "any line gets a prompt or an ending" (line: List<u8>) {
   var session = session_on("#xo # o / o # o #")
-  expect (session.respond(line).last() == "Your pull?") != session.is_over()
+  expect (session.respond(line).last() == "Your pull?")
+    != (session.has_quit or session.is_game_over())
 }
 
 test "the tutor explains red's pull and lists the scraps, until it's turned off" {
@@ -104,7 +108,8 @@ test "a stitch or a column that has unraveled is as missing as one that was neve
 
 test "finish wins a sweater that's exactly in blue's favor" {
   var session = Session(knitting.knit(each(0..5), :baby, 0), false)
-  expect session.respond("finish").last() == "Red has nothing left to pull. You win!"
+  expect session.respond("finish").last_items(2)
+    == ["Red has nothing left to pull. You win!", closing_prompt]
 }
 
 // Types some lines on the sweater in README.md.
@@ -227,4 +232,71 @@ test "retry refuses anything but a round that was played, and changes nothing" {
 
   expect session.review_rows().size == 2
   expect session.respond("show") == before
+}
+
+test "after a win or a loss, a pull, hint and finish are refused" {
+  var session = session_on(each("# # / o", "# o o"))
+  _ = session.respond("a1")
+  for line in ["a1", "b1", "c1", "pull p10", "hint", "finish"] {
+    expect session.respond(line) == ["The game is over.", closing_prompt]
+  }
+}
+
+test "after the game, the other commands work as usual, and don't announce the winner again" {
+  var session = session_on("# o o")
+  _ = session.respond("a1")
+  (line, expected) = each(
+    ("try c1", "Pulling c1 would take 1 stitch, and leave a sum of 0."),
+    ("why c", "Tutor: Scrap c has 1 stitch."),
+    ("show", "1  1 for red"),
+    ("tutor", "The tutor is off."),
+    ("help", "You can type:"),
+    ("review", "No pull is known"),
+    ("retry 2", "Choose a round from 1 to 1."),
+    ("what", "Type a stitch such as c4, or help."),
+  )
+  answer = session.answer(line)
+  expect answer.contains(expected) and answer.ends_with(closing_prompt)
+  expect not answer.contains("Red wins.")
+}
+
+test "any line is answered when no fabric is left" (line: List<u8>) {
+  var session = session_on("# / o")
+  _ = session.respond("a1")
+  expect session.respond("show").last() == closing_prompt
+  expect not session.respond(line).has("Red has nothing left to pull. You win!")
+}
+
+test "the winner is announced again when a retried game ends" {
+  var session = session_on(each("# # / o", "# o o"))
+  ending = session.respond("a1")
+  expect session.respond("retry").last() == "Your pull?"
+  expect session.respond("a1") == ending
+}
+
+test "a lost game can be retried and won" {
+  var session = session_after(["f4", "a1"])
+  expect session.respond("finish").last_items(2)
+    == ["You have nothing left to pull. Red wins.", closing_prompt]
+  for line in ["hint", "b1"] {
+    expect session.respond(line) == ["The game is over.", closing_prompt]
+  }
+
+  back = session.answer("retry 2")
+  expect back.starts_with("Back to round 2.") and back.ends_with("Your pull?")
+  expect back.contains("26  1 3/8 for blue") and not back.contains("~")
+
+  round = session.answer("b4")
+  expect round.contains("Red pulls f3") and not round.contains("declares")
+  expect session.respond("finish").has("Red has nothing left to pull. You win!")
+  rows = session.review_rows()
+  expect rows[rows.size - 1][5] == "-"
+}
+
+test "a sweater that was lost from the start has no pull to blame" {
+  var session = Session(knitting.knit(88, :child, 1), false)
+  expect session.respond("finish").has("You have nothing left to pull. Red wins.")
+  rows = session.review_rows()
+  expect rows.size == 24 and rows.all(row => row[4] == "-")
+  expect session.respond("review")[25] == "No pull is known to have thrown away a win."
 }

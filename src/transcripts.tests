@@ -121,12 +121,23 @@ fn Watcher.check_story(self, lines: [Text], stitch: Stitch) {
   }
 }
 
-fn Watcher.last_line(self) -> Text {
-  if not @pattern.pulls(@shape, @turn).is_empty() { return "Your pull?" }
-  match @turn {
+fn Watcher.is_game_over(self) -> Bool { @pattern.pulls(@shape, @turn).is_empty() }
+
+// Checks a reply's prompt, and that it announces the winner just if the game has now ended.
+fn Watcher.check_ending(self, reply: [Text], was_game_over: Bool) {
+  expect reply.last() == @prompt()
+  has_just_ended = @is_game_over() and not was_game_over
+  expect reply.count(line => line.contains("nothing left to pull"))
+    == if has_just_ended { 1 } else { 0 }
+  if not has_just_ended { return }
+  expect reply[reply.size - 2] == match @turn {
     :red => "Red has nothing left to pull. You win!"
     :blue => "You have nothing left to pull. Red wins."
   }
+}
+
+fn Watcher.prompt(self) -> Text {
+  if @is_game_over() { "Type review, retry or quit." } else { "Your pull?" }
 }
 
 // Checks that a text ends with the shape's worth, labeled an estimate just if it has a large scrap.
@@ -208,10 +219,11 @@ fn Watcher.check_picture(self, reply: [Text], before: Shape, shape: Shape) {
 
 // Types a line, and checks the pulls, the declaration and the ending in the reply.
 fn Watcher.enter(edit self, edit session: Session, line: Str) -> List<Text> {
+  was_game_over = @is_game_over()
   reply = session.respond(line)
   @follow(reply)
-  expect reply.last() == @last_line()
-  expect session.is_over() == (@last_line() != "Your pull?")
+  @check_ending(reply, was_game_over)
+  expect session.is_game_over() == @is_game_over() and not session.has_quit
   if @has_declared_win { expect not reply.any(each => each.contains("You win")) }
   reply
 }
@@ -258,8 +270,8 @@ fn watch_game(seed: Int, sweater: Sweater) {
   pattern = sweater.pattern
   var rng = random.new(seed), session = Session(sweater, false)
   var watcher = Watcher { pattern, shape: sweater.shape, judge: Solver(pattern) }
-  expect session.greet().last() == watcher.last_line()
-  while not session.is_over() {
+  watcher.check_ending(session.greet(), was_game_over: false)
+  while not session.is_game_over() {
     if rng.chance(0.3) {
       _ = watcher.enter(edit session, "tutor")
       watcher.is_tutor_on = not watcher.is_tutor_on
@@ -269,7 +281,7 @@ fn watch_game(seed: Int, sweater: Sweater) {
     watcher.ask(edit session, stitch)
     if rng.chance(0.05) {
       _ = watcher.enter(edit session, "finish")
-      expect session.is_over()
+      expect session.is_game_over()
     } else {
       watcher.pull(edit session, stitch)
     }

@@ -12,8 +12,11 @@ hem_first() {
   done
 }
 
-hem_first > hem_first
-printf 'finish\n' > finish
+{ hem_first; echo review; } > hem_first
+printf 'finish\nreview\n' > finish
+
+leaving='Type review, retry or quit.
+You put the sweater down.'
 
 for size in baby child adult; do
   for edge in 0 1 2 3; do
@@ -22,7 +25,9 @@ for size in baby child adult; do
       "$PROGRAM" $game < $player > out
       ending='nothing left to pull'
       if grep -q 'my win is certain' out; then ending='Red wins'; fi
-      tail -n 1 out | grep -q "$ending" || { echo "$game < $player: expected '$ending'"; exit 1; }
+      grep -q "$ending" out || { echo "$game < $player: expected '$ending'"; exit 1; }
+      [ "$(grep -c 'nothing left to pull' out)" = 1 ] || { echo "$game < $player: two endings"; exit 1; }
+      [ "$(tail -n 2 out)" = "$leaving" ] || { echo "$game < $player: expected '$leaving'"; exit 1; }
       if grep '.\{81\}' out; then echo "$game < $player: that line is too wide"; exit 1; fi
     done
   done
