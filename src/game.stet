@@ -48,7 +48,7 @@ pub fn Game.new(pattern: Pattern, shape: Shape) -> Game {
 pub fn Game.has_round(self, number: Int) -> Bool { 1 <= number <= @rounds.size }
 
 // Returns another game, which stands where this one did just before a round.
-pub fn Game.before_round(self, number: Int) -> Game {
+pub fn Game.before_round(take self, number: Int) -> Game {
   proved require @has_round(number)
 
   round = @rounds[number - 1]
