@@ -63,6 +63,13 @@ fn pulled_in(line: Str) -> Stitch? {
   leading_stitch(story) else panic("a pull names its stitch")
 }
 
+data WatchedRound {
+  before: Shape,
+  pull: Stitch,
+  reply: Stitch? = none,
+  has_declaration: Bool = false,
+}
+
 type Watcher {
   pattern: Pattern,
   shape: Shape,
@@ -70,6 +77,7 @@ type Watcher {
   turn: Color = :blue,
   has_declared_win: Bool = false,
   is_tutor_on: Bool = true,
+  rounds: List<WatchedRound> = [],
 }
 
 // Returns who can force a win if the fabric is left to this player, unless a scrap is too large.
@@ -88,6 +96,7 @@ fn Watcher.follow(edit self, reply: [Text]) {
       expect line == declaration and is_declaration_due
       is_declaration_due = false
       @has_declared_win = true
+      @rounds[@rounds.size - 1].has_declaration = true
     }
 
     stitch = pulled_in(line) else continue
@@ -95,6 +104,11 @@ fn Watcher.follow(edit self, reply: [Text]) {
     expect line.starts_with("You") == (@turn == :blue)
     expect @shape.has(stitch) and @pattern.blue.has(stitch) == (@turn == :blue)
     @check_story(reply[at..], stitch)
+    match @turn {
+      :blue => @rounds.push(WatchedRound { before: @shape, pull: stitch })
+      :red => @rounds[@rounds.size - 1].reply = stitch
+    }
+
     @shape = @pattern.pull(@shape, stitch)
     @turn = @turn.other()
     is_declaration_due =
@@ -140,17 +154,19 @@ fn Watcher.prompt(self) -> Text {
   if @is_game_over() { "Type review, retry or quit." } else { "Your pull?" }
 }
 
-// Checks that a text ends with the shape's worth, labeled an estimate just if it has a large scrap.
-fn Watcher.check_worth(edit self, text: Str, shape: Shape) {
+// Writes a shape's worth, labeled an estimate just if it has a large scrap.
+fn Watcher.worth_text(edit self, shape: Shape) -> Text {
   value = @judge.appraise(shape).worth
   side = if value > 0 { " for blue" } else if value < 0 { " for red" } else { "" }
-  expected = if has_large_scrap(@pattern, shape) {
+  if has_large_scrap(@pattern, shape) {
     "{worth.decimal_text(value)}{side} (estimate)"
   } else {
     "{worth.fraction_text(value)}{side}"
   }
+}
 
-  expect text.trim_suffix(".").ends_with(" {expected}")
+fn Watcher.check_worth(edit self, text: Str, shape: Shape) {
+  expect text.trim_suffix(".").ends_with(" {@worth_text(shape)}")
 }
 
 // Returns the rows of the table whose heading starts with these words, if the reply has it.
@@ -196,6 +212,49 @@ fn Watcher.check_advice(edit self, reply: [Text], shape: Shape, player: Color) {
     expect prose.contains("red can force a win") == (winner == :red)
     expect prose.contains("nothing is certain") == (winner is none)
   }
+}
+
+// What a pull of blue's would leave.
+data Outcome { pull: Stitch, sum: Int, is_exact: Bool }
+
+fn Outcome.is_win(self) -> Bool { @is_exact and @sum >= 0 }
+
+fn Watcher.outcome(edit self, shape: Shape, pull: Stitch) -> Outcome {
+  left = @pattern.pull(shape, pull)
+  Outcome { pull, sum: @judge.appraise(left).worth, is_exact: not has_large_scrap(@pattern, left) }
+}
+
+// Returns the verdict that README.md gives a round's pull, and any other pull that it names.
+fn Watcher.verdict(edit self, round: WatchedRound) -> (Text, Stitch?) {
+  made = @outcome(round.before, round.pull)
+  var outcomes = List<Outcome>()
+  for pull in @pattern.pulls(round.before, :blue) { outcomes.push(@outcome(round.before, pull)) }
+  outcomes.sort_by(other => (not other.is_win(), -other.sum, -other.pull.row, other.pull.column))
+  advice: Stitch? = if outcomes[0] == made { none } else { outcomes[0].pull }
+
+  if made.is_exact and made.sum < 0 and outcomes.any(other => other.is_win()) {
+    return ("blunder", advice)
+  }
+
+  if has_large_scrap(@pattern, round.before) { return ("unsure", advice) }
+  if outcomes.any(other => other.sum > made.sum) { ("loose", advice) } else { ("best", none) }
+}
+
+// Checks the verdict on the latest round.
+fn Watcher.check_verdict(edit self, reply: [Text]) {
+  round = @rounds[@rounds.size - 1]
+  (verdict, advice) = @verdict(round)
+  sum = @worth_text(@pattern.pull(round.before, round.pull))
+  var expected = "Round {@rounds.size}: {verdict}. {names.of_stitch(round.pull)} leaves {sum}."
+  if advice is some(pull) {
+    other_sum = @worth_text(@pattern.pull(round.before, pull))
+    expected += " I'd have pulled {names.of_stitch(pull)}, which leaves {other_sum}."
+  }
+
+  start = reply.find_where(line => line.starts_with("Round")) else panic("a verdict")
+  end = reply.find_where(line => line.starts_with("Red pulls") or line == "")
+    else panic("a picture")
+  expect reply[start..end].join(" ") == expected
 }
 
 // Checks that a reply's picture shows the stitches in `shape`, and loose yarn for the rest of those
@@ -258,14 +317,44 @@ fn Watcher.pull(edit self, edit session: Session, stitch: Stitch) {
   expect not @shape.has(stitch)
   @check_picture(reply, before, @shape)
   if @is_tutor_on {
+    @check_verdict(reply)
     @check_advice(reply, @pattern.pull(before, stitch), :red)
     @check_scrap_table(table_in(reply, "Scrap  Stitches"))
   } else {
     expect not reply.any(line => line.starts_with("Tutor") or line.contains("Spare moves"))
+    expect not reply.any(line => line.starts_with("Round"))
   }
 }
 
-// Plays random pulls, with the tutor on or off, and now and then lets the tutor finish.
+fn cell_for(stitch: Stitch?) -> Text {
+  if stitch is some(pull) { names.of_stitch(pull) } else { "-" }
+}
+
+// Asks for a review, and checks it against the rounds that were told.
+fn Watcher.review(edit self, edit session: Session) {
+  reply = @enter(edit session, "review")
+  rows = table_in(reply, "Round  You")
+  expect rows.size == @rounds.size and reply.all(line => line.size <= 80)
+  var blunders = List<Int>()
+  for at, row in rows {
+    round = @rounds[at]
+    (verdict, advice) = @verdict(round)
+    if verdict == "blunder" { blunders.push(at + 1) }
+    sum = @worth_text(@pattern.pull(round.before, round.pull))
+    expect row.words().list().join(" ")
+      == "{at + 1} {cell_for(round.pull)} {verdict} {sum} {cell_for(advice)} {cell_for(round.reply)}"
+  }
+
+  expect reply[reply.size - 2] == match blunders {
+    [] if rows.is_empty() => "No round has been played."
+    [] => "No pull is known to have thrown away a win."
+    [number] => "You threw away a win in round {number}. Type retry {number} to try it again."
+    else => panic("a win can be thrown away only once")
+  }
+}
+
+// Plays random pulls, with the tutor on or off, and now and then lets the tutor finish. Then
+// reviews the game.
 fn watch_game(seed: Int, sweater: Sweater) {
   pattern = sweater.pattern
   var rng = random.new(seed), session = Session(sweater, false)
@@ -286,6 +375,8 @@ fn watch_game(seed: Int, sweater: Sweater) {
       watcher.pull(edit session, stitch)
     }
   }
+
+  watcher.review(edit session)
 }
 
 test "a game on small fabric prints what happened" (seed: Int) {
