@@ -1,0 +1,67 @@
+// Compares a game that has been retried with a fresh one, in which only the kept rounds were
+// played.
+import random
+import ./knitting { Sweater }
+import ./names
+import ./samples { random_sample }
+import ./session { Session }
+
+// Reads the names of the player's pulls from a reply.
+fn pulls_in(reply: [Text]) -> List<Text> {
+  reply.filter_map(line => {
+    story = try line.strip_prefix("You pull ")
+    "{story.cut(',').0.cut('.').0}"
+  })
+}
+
+fn random_line(edit rng: random.Rng, sweater: Sweater) -> Text {
+  stitch = rng.choice(sweater.shape.stitches()) else panic("a sweater has stitches")
+  name = names.of_stitch(stitch)
+  if rng.chance(0.6) { return name }
+  others: List<Text> = [
+    "try {name}",
+    "why {name[..1]}",
+    "hint",
+    "show",
+    "review",
+    "tutor",
+    "retry 99",
+  ]
+  others[rng.below(others.size)]
+}
+
+// Plays several games to the end. Each after the first starts from a round of the one before it.
+fn check_retries(seed: Int, sweater: Sweater) {
+  var rng = random.new(seed), retried = Session(sweater, false)
+  var pulls = List<Text>(), is_tutor_on = true
+  for _ in 0..4 {
+    var fresh = Session(sweater, false)
+    if not is_tutor_on { _ = fresh.respond("tutor") }
+    for pull in pulls { _ = fresh.respond(pull) }
+
+    lines = List.filled_by(20, _ => random_line(edit rng, sweater)) + ["finish", "review"]
+    for line in lines {
+      reply = retried.respond(line)
+      expect reply == fresh.respond(line)
+      pulls += pulls_in(reply)
+      if line == "tutor" { is_tutor_on = not is_tutor_on }
+    }
+
+    if pulls.is_empty() { return }  // Blue has no stitch, so there's no round to retry.
+    kept = rng.below(pulls.size)
+    is_latest = kept == pulls.size - 1
+    retry = if is_latest and rng.chance(0.5) { "retry" } else { "retry {kept + 1}" }
+    expect retried.respond(retry)[0] == "Back to round {kept + 1}."
+    pulls.truncate(kept)
+  }
+}
+
+test "on small fabric, a retried game answers as a fresh one does" (seed: Int) {
+  sample = random_sample(seed, 5, 4)
+  check_retries(seed, Sweater { pattern: sample.pattern, shape: sample.shape })
+}
+
+test "on a sweater that starts too large to solve, a retried game answers as a fresh one does" {
+  seed = each(0..4)
+  check_retries(seed, knitting.knit(seed, :child, 0))
+}
