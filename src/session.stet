@@ -102,8 +102,14 @@ pub fn Session.respond(edit self, line: [u8]) -> List<Text> {
     or (commands.parse(line) is some(:pull(stitch))
       and @sweater.pattern.can_pull(old @game.shape, :blue, stitch))
 
-  // A legal pull is always made, and is followed by nothing but red's reply.
-  claim if commands.parse(line) is some(:pull(stitch))
+  // Only `retry` changes a game that's over.
+  claim if (old self).is_game_over() and commands.parse(line) is not some(:retry(_)) {
+    identical(@game, old @game)
+  }
+
+  // Until then a legal pull is always made, and is followed by nothing but red's reply.
+  claim if not (old self).is_game_over()
+      and commands.parse(line) is some(:pull(stitch))
       and @sweater.pattern.can_pull(old @game.shape, :blue, stitch) {
     not @game.shape.has(stitch) and @is_one_round_after(old @game.shape, stitch)
   }

@@ -1,6 +1,6 @@
 // Judges one of the player's pulls, by comparing it with the others that they could have made.
 import ./fabric { Pattern, Shape, Stitch }
-import ./solver { Solver, is_solvable }
+import ./solver { Solver, is_solvable, stays_solvable }
 import ./strategy
 import ./theory { can_force_win }
 
@@ -31,6 +31,12 @@ pub fn judge(edit solver: Solver, shape: Shape, stitch: Stitch) -> Judgment {
     == (result.verdict != :blunder and not is_solvable(pattern, shape))
 
   options = strategy.ranked_options(edit solver, shape, :blue)
+  prove every other: Stitch {
+    if is_solvable(pattern, shape) { is_solvable(pattern, pattern.pull(shape, other)) }
+  } by {
+    stays_solvable(pattern, shape, other)
+  }
+
   made = options.first_where(option => option.stitch == stitch)
     else panic("every legal pull is an option")
   first = options[0]
