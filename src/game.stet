@@ -7,6 +7,12 @@ import ./theory { can_force_win }
 // The player's pull and any reply, with how the game stood just before them.
 pub data Round { before: Shape, had_declared_win: Bool, pull: Stitch, reply: Stitch? }
 
+// The fabric that a round leaves.
+pub spec fn Round.after(self, pattern: Pattern) -> Shape {
+  left = pattern.pull(@before, @pull)
+  if @reply is some(stitch) { pattern.pull(left, stitch) } else { left }
+}
+
 pub type Game {
   pub readonly solver: Solver,
   pub readonly shape: Shape,
@@ -28,8 +34,11 @@ pub type Game {
     }
   }
 
+  // The rounds are the game's history: each starts from what the one before it left.
+  claim every at in 1..@rounds.size { @rounds[at].before == @rounds[at - 1].after(@solver.pattern) }
+  claim if @rounds.last() is some(latest) { @shape == latest.after(@solver.pattern) }
   claim every round in @rounds { @solver.pattern.can_pull(round.before, :blue, round.pull) }
-  claim if @turn == :red { not @rounds.is_empty() }
+  claim if @turn == :red { @rounds.last() is some(latest) and latest.reply is none }
 
   // A declaration is never taken back.
   claim every method { @has_declared_win or not old @has_declared_win }
@@ -47,9 +56,19 @@ pub fn Game.new(pattern: Pattern, shape: Shape) -> Game {
 // Rounds are numbered from 1.
 pub fn Game.has_round(self, number: Int) -> Bool { 1 <= number <= @rounds.size }
 
+// This game has the other's earlier rounds and no more, and stands as the other did after them.
+pub spec fn Game.is_just_before(self, other: Game, number: Int) -> Bool {
+  1 <= number <= other.rounds.size
+    and @rounds == other.rounds[..number - 1]
+    and @shape == other.rounds[number - 1].before
+    and @has_declared_win == other.rounds[number - 1].had_declared_win
+    and @turn == :blue
+}
+
 // Returns another game, which stands where this one did just before a round.
 pub fn Game.before_round(take self, number: Int) -> Game {
   proved require @has_round(number)
+  claim result.is_just_before(old self, number) and result.solver.pattern == old @solver.pattern
 
   round = @rounds[number - 1]
   Game {

@@ -33,6 +33,10 @@ pub type Session {
   claim @game.solver.pattern == @sweater.pattern and @tutor.solver.pattern == @sweater.pattern
   claim not @sweater.shape.is_empty()
 
+  // Even after a retry, the game's history starts from the whole sweater.
+  claim @sweater.shape
+    == if @game.rounds.first() is some(first) { first.before } else { @game.shape }
+
   // Only `retry` swaps the game for one in which red hasn't declared.
   claim every method except [respond, retry] {
     @game.has_declared_win or not old @game.has_declared_win
@@ -248,6 +252,17 @@ fn Session.chosen_round(self, choice: RoundChoice) -> Int? {
 }
 
 fn Session.retry(edit self, choice: RoundChoice) {
+  spec played = (old @game.rounds).size
+  claim if choice is :numbered(typed) and 1 <= typed <= played {
+    @game.is_just_before(old @game, typed)
+  } else if choice is :latest and played > 0 {
+    @game.is_just_before(old @game, played)
+  } else {
+    identical(@game, old @game)
+  }
+
+  claim @is_tutor_on == old @is_tutor_on and @sweater == old @sweater
+
   if @game.rounds.is_empty() { return @say(no_rounds) }
   number = @chosen_round(choice) else return @say("Choose a round from 1 to {@game.rounds.size}.")
   @game = @game.before_round(number)
