@@ -165,6 +165,7 @@ fn outlook(player: Color, option: Option) -> Text {
 // Judges a pull that the player made, and names any that the tutor would have made instead.
 pub fn Tutor.verdict_text(edit self, shape: Shape, stitch: Stitch) -> Text {
   proved require @solver.pattern.can_pull(shape, :blue, stitch)
+  claim verdicts.blames_rightly(result.starts_with("blunder"), @solver.pattern, shape, stitch)
 
   judgment = verdicts.judge(edit @solver, shape, stitch)
   text = "{judgment.verdict}. {names.of_stitch(stitch)} leaves {@sum_left_by(shape, stitch)}."
@@ -176,12 +177,45 @@ pub fn Tutor.verdict_text(edit self, shape: Shape, stitch: Stitch) -> Text {
 // since red never gives a win back.
 pub data Review { lines: List<Text>, blunder: Int? }
 
+// A review's row is right about whether its round has a blunder, and whether its sum is exact.
+spec fn reviews_rightly(row: [Text], pattern: Pattern, round: Round) -> Bool {
+  [_, _, verdict, leaves, _, _] = row else return false
+  verdicts.blames_rightly(verdict == "blunder", pattern, round.before, round.pull)
+    and leaves.ends_with(" (estimate)")
+      != solver.is_solvable(pattern, pattern.pull(round.before, round.pull))
+}
+
 pub fn Tutor.review(edit self, rounds: [Round]) -> Review {
   proved require every round in rounds { @solver.pattern.can_pull(round.before, :blue, round.pull) }
+  spec pattern = old @solver.pattern
+  claim before indented_table(cells, _) {
+    cells.size == rounds.size + 1
+      and every at, round in rounds { reviews_rightly(cells[at + 1], pattern, round) }
+  }
+
+  claim if result.blunder is some(number) {
+    rounds.get(number - 1) is some(round)
+      and verdicts.throws_away_a_win(pattern, round.before, round.pull)
+  } else {
+    every round in rounds {
+      verdicts.blames_rightly(false, pattern, round.before, round.pull)
+    }
+  }
 
   var rows: List<List<Text>> = [["Round", "You", "Verdict", "Leaves", "Tutor", "Red"]]
   var blunder: Int? = none
   for at, round in rounds {
+    invariant @solver.pattern == pattern and rows.size == at + 1
+    invariant every done in 0..at { reviews_rightly(rows[done + 1], pattern, rounds[done]) }
+    invariant if blunder is some(number) {
+      rounds.get(number - 1) is some(done)
+        and verdicts.throws_away_a_win(pattern, done.before, done.pull)
+    } else {
+      every done in rounds[..at] {
+        verdicts.blames_rightly(false, pattern, done.before, done.pull)
+      }
+    }
+
     judgment = verdicts.judge(edit @solver, round.before, round.pull)
     if judgment.verdict is :blunder { blunder = at + 1 }
     rows.push([

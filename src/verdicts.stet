@@ -14,19 +14,23 @@ pub spec fn throws_away_a_win(pattern: Pattern, shape: Shape, stitch: Stitch) ->
   can_force_win(pattern, shape, :blue) and can_force_win(pattern, pattern.pull(shape, stitch), :red)
 }
 
+// Nobody is blamed for a win that they didn't have, or that they still have. And once every scrap
+// is small, no blunder is missed.
+pub spec fn blames_rightly(
+  is_blamed: Bool,
+  pattern: Pattern,
+  shape: Shape,
+  stitch: Stitch,
+) -> Bool {
+  if is_blamed { return throws_away_a_win(pattern, shape, stitch) }
+  not (is_solvable(pattern, shape) and throws_away_a_win(pattern, shape, stitch))
+}
+
 pub fn judge(edit solver: Solver, shape: Shape, stitch: Stitch) -> Judgment {
   proved require solver.pattern.can_pull(shape, :blue, stitch)
   spec pattern = old solver.pattern
   claim solver.pattern == pattern
-
-  // Nobody is blamed for a win that they didn't have, or that they still have.
-  claim if result.verdict == :blunder { throws_away_a_win(pattern, shape, stitch) }
-
-  // Once every scrap is small, no blunder is missed.
-  claim if is_solvable(pattern, shape) and throws_away_a_win(pattern, shape, stitch) {
-    result.verdict == :blunder
-  }
-
+  claim blames_rightly(result.verdict == :blunder, pattern, shape, stitch)
   claim (result.verdict == :unsure)
     == (result.verdict != :blunder and not is_solvable(pattern, shape))
 
