@@ -75,6 +75,16 @@ pub spec fn Session.is_one_round_after(self, before: Shape, stitch: Stitch) -> B
   }
 }
 
+// The game has gone back to just before the chosen round, or is unchanged if that wasn't played.
+pub spec fn Session.is_retry_of(self, earlier: Game, choice: RoundChoice) -> Bool {
+  played = earlier.rounds.size
+  match choice {
+    :numbered(number) if 1 <= number <= played => @game.is_just_before(earlier, number)
+    :latest if played > 0 => @game.is_just_before(earlier, played)
+    else => identical(@game, earlier)
+  }
+}
+
 pub fn Session.greet(edit self) -> List<Text> {
   claim identical(@game, old @game)
 
@@ -117,6 +127,8 @@ pub fn Session.respond(edit self, line: [u8]) -> List<Text> {
       and @sweater.pattern.can_pull(old @game.shape, :blue, stitch) {
     not @game.shape.has(stitch) and @is_one_round_after(old @game.shape, stitch)
   }
+
+  claim if commands.parse(line) is some(:retry(choice)) { @is_retry_of(old @game, choice) }
 
   // Red pulls only in `play_round`, so a declaration can't be made without being said.
   claim never uses Game.reply except [Session.play_round]
@@ -252,15 +264,7 @@ fn Session.chosen_round(self, choice: RoundChoice) -> Int? {
 }
 
 fn Session.retry(edit self, choice: RoundChoice) {
-  spec played = (old @game.rounds).size
-  claim if choice is :numbered(typed) and 1 <= typed <= played {
-    @game.is_just_before(old @game, typed)
-  } else if choice is :latest and played > 0 {
-    @game.is_just_before(old @game, played)
-  } else {
-    identical(@game, old @game)
-  }
-
+  claim @is_retry_of(old @game, choice)
   claim @is_tutor_on == old @is_tutor_on and @sweater == old @sweater
 
   if @game.rounds.is_empty() { return @say(no_rounds) }
