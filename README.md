@@ -6,7 +6,7 @@ crosses two stitches, the run goes on below both. Whoever has nothing left to pu
 
 As the sweater falls into scraps, the computer values each as spare moves for one side, by
 combinatorial game theory, and adds them up. A tutor prints the scraps, their values and the
-reasoning behind each choice.
+reasoning behind each choice. It also judges your pulls, and you can try any round again.
 
 ## Playing
 
@@ -93,21 +93,30 @@ These hold for every pattern of colors and cables, and every line of play.
 - A pull removes exactly the stitches that hang from it, and at least one.
 - The two sides take turns, and each pulls only a stitch of its own color that's still there. The
   game accepts any such pull of yours, and nothing but that or `finish` costs you a turn. It has a
-  winner just when the side that's next has nothing to pull, and that side has lost. Only leaving ends
-  it sooner.
-- A legal pull that you type is made as it was read, and is followed by nothing but red's one reply.
+  winner just when the side that's next has nothing to pull, and that side has lost. Only `quit` or
+  `retry` ends it sooner. Once it has a winner, nothing but `retry` changes it.
+- Until the game is over, a legal pull that you type is made as it was read, and is followed by
+  nothing but red's one reply.
 - A pull in one scrap leaves the others alone, and their worths add up. A scrap can't be split any
   further: across each line between its columns, some stitch hangs from one on the other side.
   Nor is any of it left out: it has every stitch in its columns, and no cable ties those to others.
 - A scrap of up to 40 stitches gets its exact worth, by Conway's rule of the simplest number, and it
   has only one. A larger one is marked as an estimate, and so is any sum that includes it. The
   sentences in which `try` and `why` give a worth end with "(estimate)" just when it is one.
-- A win that the computer declares certain is never lost, and it's never taken back. Once all scraps
-  are small, the computer finds and declares any win that it can force.
+- A win that the computer declares certain is never lost, and it's never taken back in that game.
+  Once all scraps are small, the computer finds and declares any win that it can force.
 - "Red declares: my win is certain." is said in the round in which it declares, with the tutor on or
   off, and never before. The lines that announce a winner are said only of the side that has won.
 - In a hint, and after red's pull, the tutor says that a side "can force a win" just when the pull
   that it ranks first leaves only small scraps, and that side can.
+- A verdict or a row of a review calls a pull a blunder only if you could force a win before it and
+  can't after it. Once all scraps are small, every such pull is called one. The round that a review
+  picks to retry has such a pull, and it picks one if any was made with all scraps small.
+- The words for each sum in a verdict or a review end with "(estimate)" just when it is one. Putting
+  them into the verdict's sentences, and laying out the review's table, is only tested.
+- `retry` keeps just the earlier rounds. It's then your turn, the fabric is what those rounds left of
+  the same sweater, red's declaration stands as it did after them, and the tutor stays on or off. A
+  `retry` of a round that wasn't played leaves the game as it is.
 - Once the sweater is knitted, nothing that you type can make the program panic or overflow, and
   every reply comes to an end. In particular, some number always fits between a small scrap's best
   pulls.
@@ -116,7 +125,7 @@ These hold for every pattern of colors and cables, and every line of play.
 - The claims about words cover those exact sentences, as they're passed to `Session.say`. Wrapping
   and printing them is only tested, and so is the absence of other lines that promise a win.
 - Running out of memory or stack isn't ruled out, though the solver is under 300 calls deep. A
-  line of input is held whole, however long it is.
+  line of input is held whole, however long it is, and solved scraps are remembered across retries.
 - Knitting isn't proved to end. Its arithmetic, and that the side that's ahead has a stitch to dye,
   are checked as it runs.
 - The proofs take their definitions on trust: "hangs from", "one piece", a stitch's color and a
@@ -129,6 +138,9 @@ These hold for every pattern of colors and cables, and every line of play.
   count in `try`, the worths and labels in the tables and in `try` and `why`, whom the tutor says can
   force a win, the declaration and the ending. An exact worth reads back from its digits. The rest of
   the wording and the cost of a pull are tested by examples.
+- Whether a pull is `best` or `loose`, which pull a verdict names, and that a winner is announced
+  just once. The watcher works out every verdict and review by itself, and compares the words.
+- That a retried game answers every line just as a fresh one with only the kept rounds does.
 - Reading your commands and options, the exit codes, and when stitches are colored.
 - Knitting: a sweater starts in one piece, its worth or its estimate gives you the edge that you
   asked for, and a seed repeats it. Six seeds are pinned for every size and edge.
