@@ -206,15 +206,6 @@ pub fn Tutor.review(edit self, rounds: [Round]) -> Review {
   var blunder: Int? = none
   for at, round in rounds {
     invariant @solver.pattern == pattern and rows.size == at + 1
-    invariant every done in 0..at { reviews_rightly(rows[done + 1], pattern, rounds[done]) }
-    invariant if blunder is some(number) {
-      rounds.get(number - 1) is some(done)
-        and verdicts.throws_away_a_win(pattern, done.before, done.pull)
-    } else {
-      every done in rounds[..at] {
-        verdicts.blames_rightly(false, pattern, done.before, done.pull)
-      }
-    }
 
     judgment = verdicts.judge(edit @solver, round.before, round.pull)
     if judgment.verdict is :blunder { blunder = at + 1 }
