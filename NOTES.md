@@ -1,7 +1,11 @@
 # Notes
 
 ## Open questions about the spec
-None.
+- Should a gentle red ever give back a win that it has declared? The `--gentle` ticket has it go easy
+  in each even round once the scraps are small, but that could break rule 5, which the ticket doesn't
+  name. So rule 5 wins: after declaring, red goes easy only if that pull keeps its win certain.
+  Otherwise it makes its usual pull, with the usual reasoning. A beginner can then recover only by
+  `retry`. The other way would be for a gentle red not to declare.
 
 ## Rules that must always hold
 1. Players take turns, and nobody pulls a stitch that's gone or that isn't their own color.
@@ -19,14 +23,27 @@ None.
 8. After `retry`, everything answers as in a fresh game in which only the kept rounds were played,
    with the tutor set the same.
 9. Every sum in a verdict or a review is labeled an estimate just when it is one.
+10. Without `--gentle`, red never goes easy, and every game goes as if there were no such option.
+11. `--gentle` never changes the sweater that's knitted.
+12. The tutor says that red went easy only if red had a pull that left it a better sum.
 
 ## Other rules
 - One person plays blue against the computer, and always pulls first.
 - The sweater starts with the player ahead by the edge plus 1/4 to 3/4 of a move. On the child and
   adult sizes that's an estimate, which can be off by over two moves. So a rare large sweater, such
   as `--seed 88`, may be lost from the start.
-- The computer prefers a certain win to any estimate. Otherwise it leaves the best sum that it can,
-  and of equal pulls it takes the lowest, and then the leftmost. `hint` ranks pulls the same way.
+- The computer prefers a certain win to any estimate. Otherwise it ranks the best sum first, and of
+  equal pulls the lowest, and then the leftmost. It makes the first unless it goes easy. `hint` ranks
+  pulls the same way.
+- With `--gentle`, red goes easy in each even-numbered round in which every scrap is small when its
+  turn comes, even during `finish` or after `retry`. It makes the first of its ranked pulls that
+  doesn't leave its best sum, unless there's none or that would lose a declared win.
+- Red declares by the pull that it makes. So going easy can give away a win that it hasn't declared,
+  and an easy pull that still makes its win certain is declared as usual.
+- The tutor says that red went easy only in place of its reasoning and its table of pulls, so never
+  when it's off or during `finish`.
+- `hint`, `try`, `why` and the verdicts assume the best play by both sides, even if red is gentle. A
+  gentle game can have several blunders. `review` marks each, and its last sentence names the latest.
 - Neither red nor `hint` gambles to avoid a certain loss. The best sum comes first even if it's an
   exact loss, and another pull leaves only an estimate.
 - The computer declares a certain win once, even if the tutor is off. A declaration that carries
