@@ -44,6 +44,9 @@ pub type Game {
   claim every method { @has_declared_win or not old @has_declared_win }
   claim every method { @solver.pattern == old @solver.pattern }
 
+// The pull that the computer made, and all those that it weighed, best first.
+pub data Reply { made: Option, options: List<Option> }
+
 // Why the player can't pull a stitch.
 pub type Refusal = out_of_turn | missing | wrong_color
 
@@ -132,36 +135,41 @@ pub fn Game.pull(edit self, stitch: Stitch) {
   @turn = :red
 }
 
-// Makes the computer's pull, and returns the options that it weighed, with its choice first. If
-// it's not the computer's turn, or it has nothing to pull, there are none and nothing changes.
-pub fn Game.reply(edit self) -> List<Option> {
+// Makes the computer's pull. If it's not the computer's turn, or it has nothing to pull, there's no
+// reply and nothing changes.
+pub fn Game.reply(edit self) -> Reply? {
   // A crash or a hang would lose a declared win as surely as a bad pull would. The solver's
   // `decreases` clauses keep it under 300 calls deep, but no claim says that those fit on the
   // stack.
   claim never panics except ["deep recursion"]
   claim terminates
 
-  claim result.is_empty()
+  claim (result is none)
     == not (old @turn == :red
       and any stitch: Stitch { @solver.pattern.can_pull(old @shape, :red, stitch) })
-  claim if result.first() is some(best) {
-    @solver.pattern.can_pull(old @shape, :red, best.stitch)
-      and @shape == @solver.pattern.pull(old @shape, best.stitch)
+  claim if result is some(reply) {
+    @solver.pattern.can_pull(old @shape, :red, reply.made.stitch)
+      and @shape == @solver.pattern.pull(old @shape, reply.made.stitch)
       and @turn == :blue
   } else {
     @shape == old @shape and @turn == old @turn
   }
 
   // The reply completes the latest round, and the earlier ones stay as they were.
-  claim if result.first() is some(best) and (old @rounds).last() is some(latest) {
-    @rounds == (old @rounds)[..(old @rounds).size - 1] + [Round { ..latest, reply: best.stitch }]
+  claim if result is some(reply) and (old @rounds).last() is some(latest) {
+    @rounds
+      == (old @rounds)[..(old @rounds).size - 1] + [Round { ..latest, reply: reply.made.stitch }]
   } else {
     @rounds == old @rounds
   }
 
   // The tutor speaks from these options, so a win that it promises red is a declared one.
-  claim every option in result { option.is_sound(@solver.pattern, old @shape, :red) }
-  claim if result.first() is some(best) and best.is_certain_win(:red) { @has_declared_win }
+  claim if result is some(reply) {
+    reply.options.has(reply.made)
+      and every option in reply.options { option.is_sound(@solver.pattern, old @shape, :red) }
+  }
+
+  claim if result is some(reply) and reply.made.is_certain_win(:red) { @has_declared_win }
 
   // Once every scrap is small, the computer finds and declares any win that it can force.
   claim if old @turn == :red
@@ -170,7 +178,7 @@ pub fn Game.reply(edit self) -> List<Option> {
     @has_declared_win
   }
 
-  if @turn is not :red { return [] }
+  if @turn is not :red { return none }
   options = strategy.ranked_options(edit @solver, @shape, :red)
   prove every stitch: Stitch {
     if is_solvable(@solver.pattern, @shape) {
@@ -180,12 +188,10 @@ pub fn Game.reply(edit self) -> List<Option> {
     solver.stays_solvable(@solver.pattern, @shape, stitch)
   }
 
-  if options.first() is some(best) {
-    @shape = @solver.pattern.pull(@shape, best.stitch)
-    @turn = :blue
-    @rounds[@rounds.size - 1].reply = best.stitch
-    if best.is_certain_win(:red) { @has_declared_win = true }
-  }
-
-  options
+  made = try options.first()
+  @shape = @solver.pattern.pull(@shape, made.stitch)
+  @turn = :blue
+  @rounds[@rounds.size - 1].reply = made.stitch
+  if made.is_certain_win(:red) { @has_declared_win = true }
+  Reply { made, options }
 }

@@ -13,12 +13,12 @@ test "the player pulls only a blue stitch that's there, and only in turn" {
   var game = game_on("# o . #")
   expect game.pull(top(1)) fails :wrong_color
   expect game.pull(top(2)) fails :missing
-  expect game.reply().is_empty()
+  expect game.reply() is none
   expect game.shape == drawn("# o . #").shape
 
   game.pull(top(0))
   expect game.pull(top(3)) fails :out_of_turn
-  expect game.reply()[0].stitch == top(1)
+  expect game.reply()?.made.stitch == top(1)
   expect game.shape == drawn(". . . #").shape
 }
 
@@ -32,7 +32,7 @@ test "whoever has nothing to pull on their turn loses" {
   game = game_on("# / o")
   game.pull(top(0))
   expect game.winner() == :blue
-  expect game.reply().is_empty()
+  expect game.reply() is none
 }
 
 test "each round is recorded with any reply, and a refused pull isn't one" {
@@ -79,8 +79,8 @@ test "on a full sweater, a declared win stays certain to the end" {
     // The player blunders until the computer declares, and then plays as well as possible.
     options = strategy.ranked_options(edit coach, game.shape, :blue)
     game.pull(options[if game.has_declared_win { 0 } else { rng.below(options.size) }].stitch)
-    replies = game.reply()
-    if game.has_declared_win { expect replies[0].is_certain_win(:red) }
+    reply = game.reply()
+    if game.has_declared_win { expect reply?.made.is_certain_win(:red) == true }
   }
 
   expect game.has_declared_win and game.winner() == :red

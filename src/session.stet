@@ -310,10 +310,9 @@ fn Session.play_round(edit self, stitch: Stitch, is_explained: Bool) {
 
   before_reply = @game.shape
   had_declared_win = @game.has_declared_win
-  options = @game.reply()
-  best = options.first() else return
-  @narrate("Red pulls", best.stitch, before_reply)
-  if is_explained { @explain(before_reply, :red, options) }
+  reply = @game.reply() else return
+  @narrate("Red pulls", reply.made.stitch, before_reply)
+  if is_explained { @explain(before_reply, :red, reply.options) }
   if @game.has_declared_win and not had_declared_win { @say(declaration) }
 }
 
