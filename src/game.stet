@@ -15,6 +15,7 @@ pub spec fn Round.after(self, pattern: Pattern) -> Shape {
 
 pub type Game {
   pub readonly solver: Solver,
+  pub readonly is_gentle: Bool,  // The computer goes easy in some rounds.
   pub readonly shape: Shape,
   pub readonly turn: Color,
   pub readonly has_declared_win: Bool,  // The computer has said that its win is certain.
@@ -42,18 +43,29 @@ pub type Game {
 
   // A declaration is never taken back.
   claim every method { @has_declared_win or not old @has_declared_win }
-  claim every method { @solver.pattern == old @solver.pattern }
+  claim every method {
+    @solver.pattern == old @solver.pattern and @is_gentle == old @is_gentle
+  }
 
 // The pull that the computer made, and all those that it weighed, best first.
 pub data Reply { made: Option, options: List<Option> }
 
+pub fn Reply.is_easy(self) -> Bool { @options.first() != @made }
+
 // Why the player can't pull a stitch.
 pub type Refusal = out_of_turn | missing | wrong_color
 
-pub fn Game.new(pattern: Pattern, shape: Shape) -> Game {
+pub fn Game.new(pattern: Pattern, shape: Shape, is_gentle: Bool = false) -> Game {
   claim result.solver.pattern == pattern and result.shape == shape and result.turn == :blue
 
-  Game { solver: Solver(pattern), shape, turn: :blue, has_declared_win: false, rounds: [] }
+  Game {
+    solver: Solver(pattern),
+    is_gentle,
+    shape,
+    turn: :blue,
+    has_declared_win: false,
+    rounds: [],
+  }
 }
 
 // Rounds are numbered from 1.
@@ -76,6 +88,7 @@ pub fn Game.before_round(take self, number: Int) -> Game {
   round = @rounds[number - 1]
   Game {
     solver: @solver,
+    is_gentle: @is_gentle,
     shape: round.before,
     turn: :blue,
     has_declared_win: round.had_declared_win,
@@ -188,10 +201,23 @@ pub fn Game.reply(edit self) -> Reply? {
     solver.stays_solvable(@solver.pattern, @shape, stitch)
   }
 
-  made = try options.first()
+  best = try options.first()
+  made = @easy_option(best, options) else best
   @shape = @solver.pattern.pull(@shape, made.stitch)
   @turn = :blue
   @rounds[@rounds.size - 1].reply = made.stitch
   if made.is_certain_win(:red) { @has_declared_win = true }
   Reply { made, options }
+}
+
+// Returns the pull with which the computer goes easy, if it does in this round.
+fn Game.easy_option(edit self, best: Option, ranked: [Option]) -> Option? {
+  if not (@is_gentle and @rounds.size % 2 == 0 and @solver.appraise(@shape).is_exact) {
+    return none
+  }
+
+  easy = try ranked.first_where(option => option.leaves.worth > best.leaves.worth)
+
+  // A declared win is never lost, even to be gentle.
+  if @has_declared_win and not easy.is_certain_win(:red) { none } else { easy }
 }
