@@ -2,7 +2,7 @@
 import unicode/wrapping
 import ./commands { RoundChoice }
 import ./fabric { Color, Column, Shape, Stitch }
-import ./game { Game }
+import ./game { Game, Reply }
 import ./knitting { Sweater }
 import ./names
 import ./picture
@@ -42,13 +42,13 @@ pub type Session {
     @game.has_declared_win or not old @game.has_declared_win
   }
 
-pub fn Session.new(sweater: Sweater, is_colored: Bool) -> Session {
+pub fn Session.new(sweater: Sweater, is_colored: Bool, is_gentle: Bool = false) -> Session {
   proved require not sweater.shape.is_empty()
   claim result.is_between_rounds()
 
   Session {
     sweater,
-    game: Game(sweater.pattern, sweater.shape),
+    game: Game(sweater.pattern, sweater.shape, is_gentle),
     tutor: Tutor(sweater.pattern),
     is_tutor_on: true,
     is_colored,
@@ -312,8 +312,16 @@ fn Session.play_round(edit self, stitch: Stitch, is_explained: Bool) {
   had_declared_win = @game.has_declared_win
   reply = @game.reply() else return
   @narrate("Red pulls", reply.made.stitch, before_reply)
-  if is_explained { @explain(before_reply, :red, reply.options) }
+  if is_explained { @explain_reply(before_reply, reply) }
   if @game.has_declared_win and not had_declared_win { @say(declaration) }
+}
+
+fn Session.explain_reply(edit self, shape: Shape, reply: Reply) {
+  if reply.is_easy() {
+    @say("Tutor: {tutor.easy_pull_text(reply.made, reply.options[0])}")
+  } else {
+    @explain(shape, :red, reply.options)
+  }
 }
 
 fn Session.explain(edit self, shape: Shape, player: Color, options: [Option]) {

@@ -300,3 +300,85 @@ test "a sweater that was lost from the start has no pull to blame" {
   expect rows.size == 24 and rows.all(row => row[4] == "-")
   expect session.respond("review")[25] == "No pull is known to have thrown away a win."
 }
+
+// Types some lines on the sweater in README.md, against a gentle red.
+fn gentle_session_after(lines: [Str]) -> Session {
+  var session = Session(knitting.knit(3, :baby, 1), false, is_gentle: true)
+  for line in lines { _ = session.respond(line) }
+  session
+}
+
+test "the tutor says that red went easy, in place of its reasoning and its table of pulls" {
+  var gentle = gentle_session_after([]), usual = session_after([])
+  expect gentle.respond("f4") == usual.respond("f4")
+  round = gentle.respond("b4")
+  expect round[2..6] == [
+    "Red pulls e4.",
+    "Tutor: Red went easy. e4 leaves 1 3/8 for blue. Its best was f3, which leaves",
+    "1 11/32 for blue.",
+    "",
+  ]
+  expect not round.any(line => line.contains("Costs red"))
+  expect usual.respond("b4")[2] == "Red pulls f3."
+}
+
+test "of several best pulls, the tutor names the one that red ranked first" {
+  var session = gentle_session_after(["f4"])
+  round = session.answer("g4")
+  expect round.contains("Red pulls e3")
+  expect round.contains(
+    "Tutor: Red went easy. e3 leaves 1 7/16 for blue. Its best was e4, which leaves 1 3/8 for blue."
+  )
+}
+
+test "with the tutor off, red goes easy and nothing says so" {
+  var session = gentle_session_after(["tutor", "f4"])
+  round = session.answer("g4")
+  expect round.contains("Red pulls e3") and not round.contains("easy")
+}
+
+test "during finish, red goes easy and nothing says so" {
+  var session = gentle_session_after(["f4", "b4"])
+  ending = session.answer("finish")
+  expect ending.contains("You win!") and not ending.contains("easy")
+  expect session.review_rows().map(row => row[5]).join(" ") == "c4 e4 f3 c2 e3 h2 g1 c1 e1 h1 -"
+}
+
+test "a usual pull is explained as usual, and red stays gentle after a retry" {
+  var session = gentle_session_after(["f4", "b4", "finish", "retry 8"])
+  round = session.answer("a2")
+  expect round.contains("Red pulls c1") and not round.contains("easy")
+  expect round.contains("Tutor: Of red's 3 pulls, none leaves it a better sum than c1.")
+  _ = session.respond("retry 2")
+  expect session.respond("b4").has("Red pulls e4.")
+}
+
+test "a review marks every blunder, and names the latest" {
+  var session = Session(knitting.knit(1, :baby, 0), false, is_gentle: true)
+  for pull in ["b4", "e2", "g4", "e1"] { _ = session.respond(pull) }
+  rows = session.review_rows()
+  expect rows.map(row => row[5]) == ["c4", "f3", "f2", "h2"]
+  expect rows.filter(row => row[2] == "blunder").map(row => row[0]) == ["2", "4"]
+  expect session.respond("review")[5]
+    == "You threw away a win in round 4. Type retry 4 to try it again."
+}
+
+test "red doesn't go easy while a scrap is too large to solve" {
+  sweater = knitting.knit(0, :adult, 1)
+  var gentle = Session(sweater, false, is_gentle: true), usual = Session(sweater, false)
+  for (pull, reply) in [("l9", "g4"), ("k9", "m6")] {
+    round = gentle.answer(pull)
+    expect round.contains("Red pulls {reply}") and round == usual.answer(pull)
+  }
+}
+
+test "a scrap of 41 stitches stops red from going easy, though any pull in it leaves an exact sum" {
+  // All of red's stitches are in a scrap of 44, so it has 41 at red's second turn, or 40 after a5.
+  sample =
+    drawn("#x# #x# #x# / # #x# #x# # / " + "# # # # # # / ".repeat(4) + "# # # o o o / . . . . o o")
+  var session =
+    Session(Sweater { pattern: sample.pattern, shape: sample.shape }, false, is_gentle: true)
+  expect session.respond("a7").has("Red pulls e8.")
+  (pull, is_easy) = each(("a6", false), ("a5", true))
+  expect session.answer(pull).contains("Red went easy") == is_easy
+}

@@ -162,6 +162,12 @@ fn outlook(player: Color, option: Option) -> Text {
   "{reason} {winner} can force a win."
 }
 
+// Compares the pull with which red went easy with the one that it ranked first.
+pub fn easy_pull_text(made: Option, best: Option) -> Text {
+  "Red went easy. {names.of_stitch(made.stitch)} leaves {worth_text(made.leaves)}. "
+    + "Its best was {names.of_stitch(best.stitch)}, which leaves {worth_text(best.leaves)}."
+}
+
 // Judges a pull that the player made, and names any that the tutor would have made instead.
 pub fn Tutor.verdict_text(edit self, shape: Shape, stitch: Stitch) -> Text {
   proved require @solver.pattern.can_pull(shape, :blue, stitch)
@@ -173,8 +179,8 @@ pub fn Tutor.verdict_text(edit self, shape: Shape, stitch: Stitch) -> Text {
   "{text} I'd have pulled {names.of_stitch(advice)}, which leaves {@sum_left_by(shape, advice)}."
 }
 
-// A table of the rounds, and the number of the one that has a blunder. A game has at most one,
-// since red never gives a win back.
+// A table of the rounds, and the number of the latest that has a blunder. A game can have several,
+// since a gentle red may give a win back.
 pub data Review { lines: List<Text>, blunder: Int? }
 
 // A review's row is right about whether its round has a blunder, and whether its sum is exact.
