@@ -54,6 +54,20 @@ runs under each scrap.
 | `--seed N` | Which sweater to knit. Without it, you get a random one. |
 | `--size NAME` | `baby` has 28 stitches, `child` (the default) has 68, and `adult` has 112. |
 | `--edge N` | Your head start in spare moves, from 0 to 3. The default is 1, and 0 forgives almost nothing. It's exact on `baby`. On `child` and `adult` it's an estimate, so a rare sweater is lost from the start. |
+| `--gentle` | Red goes easy in some rounds. The sweater is the same. |
+
+### A gentle red
+With `--gentle`, red goes easy in each even-numbered round in which every scrap is small when its turn
+comes. It passes over all the pulls that leave its best sum, and makes the next one. If the tutor is
+on, it says so in place of its reasoning, except during `finish`.
+
+    Red pulls e4.
+    Tutor: Red went easy. e4 leaves 1 3/8 for blue. Its best was f3, which leaves
+    1 11/32 for blue.
+
+Red makes its usual pull if they all leave the same sum, or if going easy would lose a win that it
+has declared certain. It can give away a win that it hasn't declared. `hint`, `try`, `why` and the
+verdicts still assume the best play by both sides.
 
 ### Learning from your pulls
 A round is your pull and any reply, numbered from 1. Each of your pulls gets the first verdict that
@@ -73,7 +87,8 @@ would have put first, unless you made it or yours was `best`.
     5/16 for blue.
 
 `review` has every verdict, even with the tutor off and for the pulls that `finish` made. Leaves is
-the sum after your pull, Tutor is the pull that the verdict names, and Red is the reply.
+the sum after your pull, Tutor is the pull that the verdict names, and Red is the reply. Against a
+gentle red there can be several blunders, and the last sentence names the latest.
 
       Round  You  Verdict  Leaves            Tutor  Red
           1  f4   best     1 11/32 for blue  -      c4

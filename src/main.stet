@@ -13,6 +13,7 @@ data Options {
   seed: Int?,          // which sweater to knit, or else a random one
   size: Fit = :child,  // how large the sweater is
   edge: Edge = 1,      // your head start in spare moves, estimated on child and adult
+  gentle: Bool,        // let red go easy in even rounds, once every scrap is small
 }
 
 Options is cli.Cli { size as "--size" }
@@ -27,10 +28,13 @@ fn main() -> u8 {
 
   options = cli.read<Options>("thread") catch e { return cli.report(e) }
   seed = options.seed else Random.below(random_seeds)
-  Console.print("Pull a Loose Thread (--seed {seed} --size {options.size} --edge {options.edge})")
+  var arguments = "--seed {seed} --size {options.size} --edge {options.edge}"
+  if options.gentle { arguments += " --gentle" }
+  Console.print("Pull a Loose Thread ({arguments})")
 
   is_colored = terminal.palette(:output) is not :plain | :no_color
-  var session = Session(knitting.knit(seed, options.size, options.edge), is_colored)
+  sweater = knitting.knit(seed, options.size, options.edge)
+  var session = Session(sweater, is_colored, options.gentle)
   print_lines(session.greet())
 
   var input = io.stdin()

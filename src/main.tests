@@ -21,7 +21,17 @@ test "the first line has the options that knit a random sweater again" with scen
 
 test "a bad option exits with 2" with scenarios {
   with_tool(() => {
-    result = run_command(each("--seed x", "--size huge", "--edge 4", "--edge -1", "extra"))
+    result = run_command(
+      each(
+        "--seed x",
+        "--size huge",
+        "--edge 4",
+        "--edge -1",
+        "extra",
+        "--gentle=true",
+        "--gentle 1",
+      )
+    )
     expect result.exit_code == 2 and result.stdout == ""
   })
 }
@@ -76,6 +86,23 @@ test "the options choose the sweater, which is a child's with an edge of 1 by de
   with_tool(() => {
     expect run_command("--seed 5").stdout == run_command("--seed 5 --size child --edge 1").stdout
     expect run_command("--seed 5 --edge 2").stdout.contains("68  2.69 for blue (estimate)")
+  })
+}
+
+test "--gentle is repeated in the first line, and knits the same sweater" with scenarios {
+  options = "--seed 3 --size {each(Fit.all)}"
+  with_tool(() => {
+    (heading, opening) = run_command("--gentle {options}").stdout.cut('\n')
+    expect heading == "Pull a Loose Thread ({options} --edge 1 --gentle)"
+    expect opening == run_command(options).stdout.cut('\n').1
+  })
+}
+
+test "red goes easy only with --gentle, which the help lists" with scenarios {
+  with_tool(() => {
+    expect run_command("{short_game} --gentle", input: "f4\nb4\n").stdout.contains("Red pulls e4.")
+    expect run_command(short_game, input: "f4\nb4\n").stdout.contains("Red pulls f3.")
+    expect run_command("--help").stdout.contains("--gentle")
   })
 }
 
