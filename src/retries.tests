@@ -31,11 +31,11 @@ fn random_line(edit rng: random.Rng, sweater: Sweater) -> Text {
 }
 
 // Plays several games to the end. Each after the first starts from a round of the one before it.
-fn check_retries(seed: Int, sweater: Sweater) {
-  var rng = random.new(seed), retried = Session(sweater, false)
+fn check_retries(seed: Int, sweater: Sweater, is_gentle: Bool) {
+  var rng = random.new(seed), retried = Session(sweater, false, is_gentle)
   var pulls = List<Text>(), is_tutor_on = true
   for _ in 0..4 {
-    var fresh = Session(sweater, false)
+    var fresh = Session(sweater, false, is_gentle)
     if not is_tutor_on { _ = fresh.respond("tutor") }
     for pull in pulls { _ = fresh.respond(pull) }
 
@@ -58,10 +58,14 @@ fn check_retries(seed: Int, sweater: Sweater) {
 
 test "on small fabric, a retried game answers as a fresh one does" (seed: Int) {
   sample = random_sample(seed, 5, 4)
-  check_retries(seed, Sweater { pattern: sample.pattern, shape: sample.shape })
+  check_retries(
+    seed,
+    Sweater { pattern: sample.pattern, shape: sample.shape },
+    is_gentle: each(false, true),
+  )
 }
 
 test "on a sweater that starts too large to solve, a retried game answers as a fresh one does" {
   seed = each(0..4)
-  check_retries(seed, knitting.knit(seed, :child, 0))
+  check_retries(seed, knitting.knit(seed, :child, 0), is_gentle: each(false, true))
 }

@@ -74,6 +74,7 @@ type Watcher {
   pattern: Pattern,
   shape: Shape,
   judge: Solver,  // Its exact worths are proved. It's never asked whether one is exact.
+  is_gentle: Bool,
   turn: Color = :blue,
   has_declared_win: Bool = false,
   is_tutor_on: Bool = true,
@@ -103,6 +104,7 @@ fn Watcher.follow(edit self, reply: [Text]) {
     expect not is_declaration_due
     expect line.starts_with("You") == (@turn == :blue)
     expect @shape.has(stitch) and @pattern.blue.has(stitch) == (@turn == :blue)
+    if @turn == :red { expect stitch == @expected_reply() }
     @check_story(reply[at..], stitch)
     match @turn {
       :blue => @rounds.push(WatchedRound { before: @shape, pull: stitch })
@@ -214,25 +216,70 @@ fn Watcher.check_advice(edit self, reply: [Text], shape: Shape, player: Color) {
   }
 }
 
-// What a pull of blue's would leave.
+// What a pull would leave.
 data Outcome { pull: Stitch, sum: Int, is_exact: Bool }
 
-fn Outcome.is_win(self) -> Bool { @is_exact and @sum >= 0 }
+fn Outcome.lead(self, player: Color) -> Int {
+  if player == :blue { @sum } else { -@sum }
+}
+
+fn Outcome.is_win(self, player: Color) -> Bool { @is_exact and @lead(player) >= 0 }
 
 fn Watcher.outcome(edit self, shape: Shape, pull: Stitch) -> Outcome {
   left = @pattern.pull(shape, pull)
   Outcome { pull, sum: @judge.appraise(left).worth, is_exact: not has_large_scrap(@pattern, left) }
 }
 
+// Lists a player's pulls in the order that NOTES.md gives.
+fn Watcher.ranked_outcomes(edit self, shape: Shape, player: Color) -> List<Outcome> {
+  var outcomes = List<Outcome>()
+  for pull in @pattern.pulls(shape, player) { outcomes.push(@outcome(shape, pull)) }
+  outcomes.sorted_by(
+    each => (not each.is_win(player), -each.lead(player), -each.pull.row, each.pull.column)
+  )
+}
+
+// Returns the pull that README.md has red make now.
+fn Watcher.expected_reply(edit self) -> Stitch {
+  outcomes = @ranked_outcomes(@shape, :red)
+  usual = outcomes[0]
+  if not @is_gentle or @rounds.size % 2 == 1 or has_large_scrap(@pattern, @shape) {
+    return usual.pull
+  }
+
+  next = outcomes.get(outcomes.count(other => other.sum == usual.sum)) else return usual.pull
+  if @has_declared_win and next.sum > 0 { usual.pull } else { next.pull }
+}
+
+// Checks what the tutor says of red's pull in the latest round.
+fn Watcher.check_explanation(edit self, reply: [Text]) {
+  round = @rounds[@rounds.size - 1]
+  shape = @pattern.pull(round.before, round.pull)
+  outcomes = @ranked_outcomes(shape, :red)
+  prose = reply.join(" ")
+  if round.reply is some(made) and made != outcomes[0].pull {
+    best = outcomes[0]
+    expect best.sum < @outcome(shape, made).sum
+    made_sum = @worth_text(@pattern.pull(shape, made))
+    best_sum = @worth_text(@pattern.pull(shape, best.pull))
+    expect prose.contains(
+      "Tutor: Red went easy. {names.of_stitch(made)} leaves {made_sum}. "
+        + "Its best was {names.of_stitch(best.pull)}, which leaves {best_sum}."
+    )
+    expect not prose.contains("Costs red") and not prose.contains("can force a win")
+  } else {
+    expect not prose.contains("easy")
+    @check_advice(reply, shape, :red)
+  }
+}
+
 // Returns the verdict that README.md gives a round's pull, and any other pull that it names.
 fn Watcher.verdict(edit self, round: WatchedRound) -> (Text, Stitch?) {
   made = @outcome(round.before, round.pull)
-  var outcomes = List<Outcome>()
-  for pull in @pattern.pulls(round.before, :blue) { outcomes.push(@outcome(round.before, pull)) }
-  outcomes.sort_by(other => (not other.is_win(), -other.sum, -other.pull.row, other.pull.column))
+  outcomes = @ranked_outcomes(round.before, :blue)
   advice: Stitch? = if outcomes[0] == made { none } else { outcomes[0].pull }
 
-  if made.is_exact and made.sum < 0 and outcomes.any(other => other.is_win()) {
+  if made.is_exact and made.sum < 0 and outcomes.any(other => other.is_win(:blue)) {
     return ("blunder", advice)
   }
 
@@ -318,7 +365,7 @@ fn Watcher.pull(edit self, edit session: Session, stitch: Stitch) {
   @check_picture(reply, before, @shape)
   if @is_tutor_on {
     @check_verdict(reply)
-    @check_advice(reply, @pattern.pull(before, stitch), :red)
+    @check_explanation(reply)
     @check_scrap_table(table_in(reply, "Scrap  Stitches"))
   } else {
     expect not reply.any(line => line.starts_with("Tutor") or line.contains("Spare moves"))
@@ -348,17 +395,18 @@ fn Watcher.review(edit self, edit session: Session) {
   expect reply[reply.size - 2] == match blunders {
     [] if rows.is_empty() => "No round has been played."
     [] => "No pull is known to have thrown away a win."
-    [number] => "You threw away a win in round {number}. Type retry {number} to try it again."
-    else => panic("a win can be thrown away only once")
+    [.., number] if @is_gentle or blunders.size == 1 =>
+      "You threw away a win in round {number}. Type retry {number} to try it again."
+    else => panic("a win can be thrown away only once, unless red is gentle")
   }
 }
 
 // Plays random pulls, with the tutor on or off, and now and then lets the tutor finish. Then
 // reviews the game.
-fn watch_game(seed: Int, sweater: Sweater) {
+fn watch_game(seed: Int, sweater: Sweater, is_gentle: Bool) {
   pattern = sweater.pattern
-  var rng = random.new(seed), session = Session(sweater, false)
-  var watcher = Watcher { pattern, shape: sweater.shape, judge: Solver(pattern) }
+  var rng = random.new(seed), session = Session(sweater, false, is_gentle)
+  var watcher = Watcher { pattern, shape: sweater.shape, judge: Solver(pattern), is_gentle }
   watcher.check_ending(session.greet(), was_game_over: false)
   while not session.is_game_over() {
     if rng.chance(0.3) {
@@ -369,7 +417,7 @@ fn watch_game(seed: Int, sweater: Sweater) {
     stitch = rng.choice(watcher.shape.stitches()) else panic("the game isn't over")
     watcher.ask(edit session, stitch)
     if rng.chance(0.05) {
-      _ = watcher.enter(edit session, "finish")
+      expect not watcher.enter(edit session, "finish").any(line => line.contains("easy"))
       expect session.is_game_over()
     } else {
       watcher.pull(edit session, stitch)
@@ -381,7 +429,11 @@ fn watch_game(seed: Int, sweater: Sweater) {
 
 test "a game on small fabric prints what happened" (seed: Int) {
   sample = random_sample(seed, 5, 4)
-  watch_game(seed, Sweater { pattern: sample.pattern, shape: sample.shape })
+  watch_game(
+    seed,
+    Sweater { pattern: sample.pattern, shape: sample.shape },
+    is_gentle: each(false, true),
+  )
 }
 
 // Knitting keeps a sweater close to even, so these are dyed again to favor either side.
@@ -394,5 +446,5 @@ test "a game on a full sweater prints what happened, however lopsided it is" {
     if rng.chance(blue_share) { sweater.pattern.blue.add(stitch) }
   }
 
-  watch_game(seed, sweater)
+  watch_game(seed, sweater, is_gentle: each(false, true))
 }

@@ -1,5 +1,5 @@
 #!/bin/sh
-# Plays whole games of every size and edge through the built program, $PROGRAM.
+# Plays whole games of every size and edge, gentle or not, through the built program, $PROGRAM.
 set -eu
 
 # Names every stitch from the hem up, so the player always pulls the lowest blue one. Each is also
@@ -18,17 +18,22 @@ printf 'finish\nreview\n' > finish
 leaving='Type review, retry or quit.
 You put the sweater down.'
 
+play() {
+  game=$1 player=$2
+  "$PROGRAM" $game < $player > out
+  ending='nothing left to pull'
+  if grep -q 'my win is certain' out; then ending='Red wins'; fi
+  grep -q "$ending" out || { echo "$game < $player: expected '$ending'"; exit 1; }
+  [ "$(grep -c 'nothing left to pull' out)" = 1 ] || { echo "$game < $player: two endings"; exit 1; }
+  [ "$(tail -n 2 out)" = "$leaving" ] || { echo "$game < $player: expected '$leaving'"; exit 1; }
+  if grep '.\{81\}' out; then echo "$game < $player: that line is too wide"; exit 1; fi
+}
+
 for size in baby child adult; do
   for edge in 0 1 2 3; do
-    for player in hem_first finish; do
-      game="--seed $edge --size $size --edge $edge"
-      "$PROGRAM" $game < $player > out
-      ending='nothing left to pull'
-      if grep -q 'my win is certain' out; then ending='Red wins'; fi
-      grep -q "$ending" out || { echo "$game < $player: expected '$ending'"; exit 1; }
-      [ "$(grep -c 'nothing left to pull' out)" = 1 ] || { echo "$game < $player: two endings"; exit 1; }
-      [ "$(tail -n 2 out)" = "$leaving" ] || { echo "$game < $player: expected '$leaving'"; exit 1; }
-      if grep '.\{81\}' out; then echo "$game < $player: that line is too wide"; exit 1; fi
+    for input in hem_first finish; do
+      play "--seed $edge --size $size --edge $edge" $input
+      play "--seed $edge --size $size --edge $edge --gentle" $input
     done
   done
 done
