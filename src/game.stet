@@ -57,6 +57,7 @@ pub type Refusal = out_of_turn | missing | wrong_color
 
 pub fn Game.new(pattern: Pattern, shape: Shape, is_gentle: Bool = false) -> Game {
   claim result.solver.pattern == pattern and result.shape == shape and result.turn == :blue
+  claim result.is_gentle == is_gentle
 
   Game {
     solver: Solver(pattern),
@@ -78,6 +79,36 @@ pub spec fn Game.is_just_before(self, other: Game, number: Int) -> Bool {
     and @shape == other.rounds[number - 1].before
     and @has_declared_win == other.rounds[number - 1].had_declared_win
     and @turn == :blue
+    and @is_gentle == other.is_gentle
+}
+
+// In the latest round, red had a pull that would have left it a better sum than its reply did.
+pub spec fn Game.red_had_a_better_pull(self) -> Bool {
+  opaque
+
+  pattern = @solver.pattern
+  @rounds.last() is some(round)
+    and round.reply is some(stitch)
+    and strategy.red_can_do_better(pattern, pattern.pull(round.before, round.pull), stitch)
+}
+
+// Red is gentle, the round is even, every scrap is small, and red has a worse pull than its first
+// that loses no declared win.
+spec fn Game.should_go_easy(self, ranked: [Option]) -> Bool {
+  @is_gentle
+    and @rounds.size % 2 == 0
+    and is_solvable(@solver.pattern, @shape)
+    and any option in ranked {
+      option.leaves.worth != ranked[0].leaves.worth
+        and (option.is_certain_win(:red) or not @has_declared_win)
+    }
+}
+
+// This is one of red's options, and the only sum that's better is the first option's.
+spec fn is_runner_up(easy: Option, ranked: [Option]) -> Bool {
+  ranked.has(easy) and every option in ranked {
+    (option.leaves.worth < easy.leaves.worth) == (option.leaves.worth == ranked[0].leaves.worth)
+  }
 }
 
 // Returns another game, which stands where this one did just before a round.
@@ -176,7 +207,7 @@ pub fn Game.reply(edit self) -> Reply? {
     @rounds == old @rounds
   }
 
-  // The tutor speaks from these options, so a win that it promises red is a declared one.
+  // The tutor speaks from the reply, so a win that it promises red is a declared one.
   claim if result is some(reply) {
     reply.options.has(reply.made)
       and every option in reply.options { option.is_sound(@solver.pattern, old @shape, :red) }
@@ -184,11 +215,28 @@ pub fn Game.reply(edit self) -> Reply? {
 
   claim if result is some(reply) and reply.made.is_certain_win(:red) { @has_declared_win }
 
-  // Once every scrap is small, the computer finds and declares any win that it can force.
+  // Once every scrap is small, the computer finds and declares any win that it can force, unless it
+  // goes easy.
   claim if old @turn == :red
       and is_solvable(@solver.pattern, old @shape)
       and can_force_win(@solver.pattern, old @shape, :red) {
-    @has_declared_win
+    @has_declared_win or (result is some(reply) and reply.is_easy())
+  }
+
+  // It weighs every pull, and makes the first unless it should go easy.
+  claim if result is some(reply) {
+    strategy.has_exact_sums_in_order(reply.options, :red) and every stitch: Stitch {
+      if @solver.pattern.can_pull(old @shape, :red, stitch) {
+        any option in reply.options { option.stitch == stitch }
+      }
+    }
+  }
+
+  claim if result is some(reply) { reply.is_easy() == (old self).should_go_easy(reply.options) }
+
+  // Going easy gives something up, but no more than it has to.
+  claim if result is some(reply) and reply.is_easy() {
+    @red_had_a_better_pull() and is_runner_up(reply.made, reply.options)
   }
 
   if @turn is not :red { return none }
@@ -203,6 +251,10 @@ pub fn Game.reply(edit self) -> Reply? {
 
   best = try options.first()
   made = @easy_option(best, options) else best
+  prove if made != best {
+    strategy.red_can_do_better(@solver.pattern, @shape, made.stitch)
+  }
+
   @shape = @solver.pattern.pull(@shape, made.stitch)
   @turn = :blue
   @rounds[@rounds.size - 1].reply = made.stitch
@@ -212,6 +264,15 @@ pub fn Game.reply(edit self) -> Reply? {
 
 // Returns the pull with which the computer goes easy, if it does in this round.
 fn Game.easy_option(edit self, best: Option, ranked: [Option]) -> Option? {
+  proved require ranked.first() == best
+  proved require strategy.has_exact_sums_in_order(ranked, :red)
+  proved require if is_solvable(@solver.pattern, @shape) {
+    every option in ranked { option.leaves.is_exact }
+  }
+
+  claim (result is not none) == (old self).should_go_easy(ranked)
+  claim if result is some(easy) { is_runner_up(easy, ranked) }
+
   if not (@is_gentle and @rounds.size % 2 == 0 and @solver.appraise(@shape).is_exact) {
     return none
   }

@@ -9,6 +9,8 @@ pub fn of_stitch(stitch: Stitch) -> Text { "{of_column(stitch.column)}{stitch.ro
 
 // Names a scrap by its columns, as in "c" or "c-f".
 pub fn of_scrap(scrap: Shape) -> Text {
+  proved require not scrap.is_empty()
+
   (first, last) = scrap.span()
   if first == last { of_column(first) } else { "{of_column(first)}-{of_column(last)}" }
 }

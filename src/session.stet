@@ -37,6 +37,9 @@ pub type Session {
   claim @sweater.shape
     == if @game.rounds.first() is some(first) { first.before } else { @game.shape }
 
+  // Not even a retry changes whether red is gentle.
+  claim every method { @game.is_gentle == old @game.is_gentle }
+
   // Only `retry` swaps the game for one in which red hasn't declared.
   claim every method except [respond, retry] {
     @game.has_declared_win or not old @game.has_declared_win
@@ -44,7 +47,7 @@ pub type Session {
 
 pub fn Session.new(sweater: Sweater, is_colored: Bool, is_gentle: Bool = false) -> Session {
   proved require not sweater.shape.is_empty()
-  claim result.is_between_rounds()
+  claim result.is_between_rounds() and result.game.is_gentle == is_gentle
 
   Session {
     sweater,
@@ -268,7 +271,12 @@ fn Session.retry(edit self, choice: RoundChoice) {
   claim @is_tutor_on == old @is_tutor_on and @sweater == old @sweater
 
   if @game.rounds.is_empty() { return @say(no_rounds) }
-  number = @chosen_round(choice) else return @say("Choose a round from 1 to {@game.rounds.size}.")
+  number = @chosen_round(choice) else {
+    refusal = "Choose a round from 1 to {@game.rounds.size}."
+    prove refusal[0] == 'C'
+    return @say(refusal)
+  }
+
   @game = @game.before_round(number)
   @say("Back to round {number}.")
   @show(@game.shape)
@@ -317,6 +325,10 @@ fn Session.play_round(edit self, stitch: Stitch, is_explained: Bool) {
 }
 
 fn Session.explain_reply(edit self, shape: Shape, reply: Reply) {
+  proved require reply.options.has(reply.made)
+  proved require every option in reply.options { option.is_sound(@sweater.pattern, shape, :red) }
+  proved require if reply.is_easy() { @game.red_had_a_better_pull() }
+
   if reply.is_easy() {
     @say("Tutor: {tutor.easy_pull_text(reply.made, reply.options[0])}")
   } else {
@@ -325,6 +337,7 @@ fn Session.explain_reply(edit self, shape: Shape, reply: Reply) {
 }
 
 fn Session.explain(edit self, shape: Shape, player: Color, options: [Option]) {
+  proved require not options.is_empty()
   proved require every option in options { option.is_sound(@sweater.pattern, shape, player) }
 
   // To the player, the tutor's promise of a win is as good as a declaration.
@@ -389,6 +402,7 @@ fn Session.say(edit self, prose: Str) {
   proved require if prose == declaration { @game.has_declared_win }
   proved require if prose == blue_has_won { @game.winner() == :blue }
   proved require if prose == red_has_won { @game.winner() == :red }
+  proved require if prose.starts_with("Tutor: Red went easy") { @game.red_had_a_better_pull() }
 
   @output += wrapping.at_spaces(prose, line_width, word => F64(word.size))
 }

@@ -1,7 +1,7 @@
 // Chooses a pull, by comparing what each one would leave.
 import ./fabric { Color, Pattern, Shape, Stitch }
 import ./solver { Appraisal, Solver, is_solvable }
-import ./theory { can_force_win }
+import ./theory { can_force_win, is_worth }
 import ./worth { Worth }
 
 // A pull that a player could make, and what the fabric would be worth afterward.
@@ -23,16 +23,33 @@ pub spec fn is_known_to_win(pattern: Pattern, shape: Shape, player: Color, stitc
   is_solvable(pattern, left) and not can_force_win(pattern, left, player.other())
 }
 
-// The option is a legal pull, and is right about whether its sum is exact and its win certain.
+// Another of red's pulls would leave it a better exact sum than this one does.
+pub spec fn red_can_do_better(pattern: Pattern, shape: Shape, stitch: Stitch) -> Bool {
+  any other: Stitch {
+    pattern.can_pull(shape, :red, other) and any sum: Int {
+      is_worth(pattern, pattern.pull(shape, stitch), sum) and any better: Int {
+        is_worth(pattern, pattern.pull(shape, other), better) and better < sum
+      }
+    }
+  }
+}
+
+// The option is a legal pull, and is right about whether its sum is exact, what an exact sum is and
+// whether its win is certain.
 pub spec fn Option.is_sound(self, pattern: Pattern, shape: Shape, player: Color) -> Bool {
   pattern.can_pull(shape, player, @stitch)
     and @leaves.is_exact == is_solvable(pattern, pattern.pull(shape, @stitch))
+    and (not @leaves.is_exact or is_worth(pattern, pattern.pull(shape, @stitch), @leaves.worth))
     and @is_certain_win(player) == is_known_to_win(pattern, shape, player, @stitch)
 }
 
 fn weigh(edit solver: Solver, shape: Shape, stitch: Stitch) -> Option {
   claim solver.pattern == old solver.pattern and result.stitch == stitch
   claim result.leaves.is_exact == is_solvable(solver.pattern, solver.pattern.pull(shape, stitch))
+  claim if result.leaves.is_exact {
+    is_worth(solver.pattern, solver.pattern.pull(shape, stitch), result.leaves.worth)
+  }
+
   claim every player: Color {
     result.is_certain_win(player) == is_known_to_win(solver.pattern, shape, player, stitch)
   }
@@ -50,6 +67,16 @@ fn weigh(edit solver: Solver, shape: Shape, stitch: Stitch) -> Option {
   Option { stitch, leaves }
 }
 
+pub spec fn has_exact_sums_in_order(options: [Option], player: Color) -> Bool {
+  every at, option in options {
+    every earlier in 0..at {
+      if options[earlier].leaves.is_exact and option.leaves.is_exact {
+        lead(player, options[earlier].leaves.worth) >= lead(player, option.leaves.worth)
+      }
+    }
+  }
+}
+
 // Lists all of a player's pulls, best first. A certain win comes before any estimate, however good
 // that looks. Of two pulls that are otherwise equal, the lower one comes first.
 pub fn ranked_options(edit solver: Solver, shape: Shape, player: Color) -> List<Option> {
@@ -65,6 +92,8 @@ pub fn ranked_options(edit solver: Solver, shape: Shape, player: Color) -> List<
   claim every option in result {
     if option.is_certain_win(player) { result[0].is_certain_win(player) }
   }
+
+  claim has_exact_sums_in_order(result, player)
 
   var options = List<Option>()
   stitches = solver.pattern.pulls(shape, player)

@@ -52,7 +52,9 @@ pub fn Tutor.sum_text(edit self, shape: Shape) -> Text {
 
 // Explains how a scrap gets its worth.
 pub fn Tutor.derivation(edit self, scrap: Shape) -> Text {
+  proved require not scrap.is_empty()
   claim solver.is_solvable(@solver.pattern, scrap) != result.ends_with(" (estimate).")
+  claim result.starts_with("Scrap")
 
   opening = "Scrap {names.of_scrap(scrap)} has {scrap.size().with_noun("stitch", "stitches")}"
   if not solver.is_small(scrap) {
@@ -124,6 +126,7 @@ pub spec fn promises_rightly(prose: Str, player: Color, option: Option) -> Bool 
 pub fn reasoning(player: Color, options: [Option]) -> Text {
   require not options.is_empty()
   claim promises_rightly(result, player, options[0])
+  claim not result.starts_with("Red went easy")
 
   best = options[0]
   name = names.of_stitch(best.stitch)
