@@ -273,7 +273,7 @@ fn Session.retry(edit self, choice: RoundChoice) {
   if @game.rounds.is_empty() { return @say(no_rounds) }
   number = @chosen_round(choice) else {
     refusal = "Choose a round from 1 to {@game.rounds.size}."
-    prove refusal[0] == 'C'
+    prove refusal[0] == 'C'  // It doesn't begin with "Tutor", so `say` asks for no better pull.
     return @say(refusal)
   }
 
@@ -284,11 +284,15 @@ fn Session.retry(edit self, choice: RoundChoice) {
 
 fn Session.refuse(edit self, stitch: Stitch, reason: game.Refusal) {
   name = names.of_stitch(stitch)
-  match reason {
-    :missing => @say("There's no stitch at {name}.")
-    :wrong_color => @say("{name} is red, and you may pull only blue stitches.")
-    :out_of_turn => @say("It isn't your turn.")
+  refusal: Text = match reason {
+    :missing => "There's no stitch at {name}."
+    :wrong_color => "{name} is red, and you may pull only blue stitches."
+    :out_of_turn => "It isn't your turn."
   }
+
+  // It doesn't begin with "Tutor", so `say` asks for no better pull.
+  prove refusal[0] != 'T' or refusal[1] != 'u'
+  @say(refusal)
 }
 
 // Makes the player's pull, and then the computer's if it has one.
