@@ -119,11 +119,17 @@ These hold for every pattern of colors and cables, and every line of play.
   has only one. A larger one is marked as an estimate, and so is any sum that includes it. The
   sentences in which `try` and `why` give a worth end with "(estimate)" just when it is one.
 - A win that the computer declares certain is never lost, and it's never taken back in that game.
-  Once all scraps are small, the computer finds and declares any win that it can force.
+  That holds for a gentle red too. Once all scraps are small, the computer finds and declares any win
+  that it can force, unless it goes easy in that round.
+- A red that isn't gentle always makes the pull that it ranks first. A gentle one goes easy just when
+  "A gentle red" above says, and then leaves its second-best sum. Nothing that you type, even
+  `retry`, changes whether it's gentle.
+- "Tutor: Red went easy" is said only if another pull would have left red a better exact sum than the
+  one that it made in that round.
 - "Red declares: my win is certain." is said in the round in which it declares, with the tutor on or
   off, and never before. The lines that announce a winner are said only of the side that has won.
-- In a hint, and after red's pull, the tutor says that a side "can force a win" just when the pull
-  that it ranks first leaves only small scraps, and that side can.
+- In a hint, and after a pull with which red didn't go easy, the tutor says that a side "can force a
+  win" just when the pull that it ranks first leaves only small scraps, and that side can.
 - A verdict or a row of a review calls a pull a blunder only if you could force a win before it and
   can't after it. Once all scraps are small, every such pull is called one. The round that a review
   picks to retry has such a pull, and it picks one if any was made with all scraps small.
@@ -155,12 +161,17 @@ These hold for every pattern of colors and cables, and every line of play.
   the wording and the cost of a pull are tested by examples.
 - Whether a pull is `best` or `loose`, which pull a verdict names, and that a winner is announced
   just once. The watcher works out every verdict and review by itself, and compares the words.
+- Which of several equal pulls a gentle red makes, the pulls and sums that the tutor then names, that
+  nothing tells of going easy with the tutor off or in `finish`, and that a review names the latest
+  blunder. The watcher works out each of red's pulls by itself, gentle or not.
 - That a retried game answers every line just as a fresh one with only the kept rounds does.
 - Reading your commands and options, the exit codes, and when stitches are colored.
 - Knitting: a sweater starts in one piece, its worth or its estimate gives you the edge that you
-  asked for, and a seed repeats it. Six seeds are pinned for every size and edge.
+  asked for, and a seed repeats it. Six seeds are pinned for every size and edge. `--gentle` knits
+  the same sweater.
 - How close the estimates come on average, on fabric that's small enough to solve. Nothing limits
   the error on a large scrap, which can be over two moves.
-- That a computer with no certain win picks the best sum, and how it breaks ties.
+- That a computer with no certain win ranks the best sum first when some are estimates, and how it
+  breaks ties.
 
 Speed is measured by hand. A whole game on the largest sweater takes a second or two of computing.
