@@ -5,7 +5,8 @@
   in each even round once the scraps are small, but that could break rule 5, which the ticket doesn't
   name. So rule 5 wins: after declaring, red goes easy only if that pull keeps its win certain.
   Otherwise it makes its usual pull, with the usual reasoning. A beginner can then recover only by
-  `retry`. The other way would be for a gentle red not to declare.
+  `retry`. The other way would be for a gentle red not to declare. To see it, play `f2` and `c1` with
+  `--seed 0 --size baby --edge 0 --gentle`. Red answers b2, since h2 would leave 1/8 for blue.
 
 ## Rules that must always hold
 1. Players take turns, and nobody pulls a stitch that's gone or that isn't their own color.

@@ -382,3 +382,12 @@ test "a scrap of 41 stitches stops red from going easy, though any pull in it le
   (pull, is_easy) = each(("a6", false), ("a5", true))
   expect session.answer(pull).contains("Red went easy") == is_easy
 }
+
+test "where going easy would lose a declared win, red's usual pull is explained as usual" {
+  var session = Session(knitting.knit(0, :baby, 0), false, is_gentle: true)
+  expect session.respond("f2").has("Red declares: my win is certain.")
+  round = session.answer("c1")  // Red's next pull, h2, would leave 1/8 for blue.
+  expect round.contains("Red pulls b2") and not round.contains("easy")
+  expect round.contains("Tutor: Of red's 7 pulls, none leaves it a better sum than b2.")
+  expect session.respond("finish").has("You have nothing left to pull. Red wins.")
+}
