@@ -104,47 +104,56 @@ The program stays after a win or a loss, so that you can review and retry. Only 
 the input leaves it.
 
 ## What's proved
-These hold for every pattern of colors and cables, and every line of play.
+These hold for every pattern of colors and cables, and every line of play. A scrap is small if it has
+40 stitches or fewer.
+
+### The game
 - A pull removes exactly the stitches that hang from it, and at least one.
-- The two sides take turns, and each pulls only a stitch of its own color that's still there. The
-  game accepts any such pull of yours, and nothing but that or `finish` costs you a turn. It has a
-  winner just when the side that's next has nothing to pull, and that side has lost. Only `quit` or
-  `retry` ends it sooner. Once it has a winner, nothing but `retry` changes it.
-- Until the game is over, a legal pull that you type is made as it was read, and is followed by
-  nothing but red's one reply.
-- A pull in one scrap leaves the others alone, and their worths add up. A scrap can't be split any
-  further: across each line between its columns, some stitch hangs from one on the other side.
-  Nor is any of it left out: it has every stitch in its columns, and no cable ties those to others.
-- A scrap of up to 40 stitches gets its exact worth, by Conway's rule of the simplest number, and it
-  has only one. A larger one is marked as an estimate, and so is any sum that includes it. The
-  sentences in which `try` and `why` give a worth end with "(estimate)" just when it is one.
-- A win that the computer declares certain is never lost, and it's never taken back in that game.
-  That holds for a gentle red too. Once all scraps are small, the computer finds and declares any win
-  that it can force, unless it goes easy in that round.
-- A red that isn't gentle always makes the pull that it ranks first. A gentle one goes easy just when
-  "A gentle red" above says, and then leaves its second-best sum. Nothing that you type, even
-  `retry`, changes whether it's gentle.
-- "Tutor: Red went easy" is said only if another pull would have left red a better exact sum than the
-  one that it made in that round.
-- "Red declares: my win is certain." is said in the round in which it declares, with the tutor on or
-  off, and never before. The lines that announce a winner are said only of the side that has won.
-- In a hint, and after a pull with which red didn't go easy, the tutor says that a side "can force a
-  win" just when the pull that it ranks first leaves only small scraps, and that side can.
-- A verdict or a row of a review calls a pull a blunder only if you could force a win before it and
-  can't after it. Once all scraps are small, every such pull is called one. The round that a review
-  picks to retry has such a pull, and it picks one if any was made with all scraps small.
-- The words for each sum in a verdict or a review end with "(estimate)" just when it is one. Putting
-  them into the verdict's sentences, and laying out the review's table, is only tested.
+- The two sides take turns, and each pulls only a stitch of its own color that's still there.
+- Until the game is over, any legal pull that you type is made, and is followed by nothing but red's
+  one reply. Nothing else but `finish` costs you a turn.
+- The game has a winner just when the side that's next has nothing to pull, and that side has lost.
+  Only `quit` or `retry` ends it sooner. Once it has a winner, nothing but `retry` changes it.
 - `retry` keeps just the earlier rounds. It's then your turn, the fabric is what those rounds left of
   the same sweater, red's declaration stands as it did after them, and the tutor stays on or off. A
   `retry` of a round that wasn't played leaves the game as it is.
 - Once the sweater is knitted, nothing that you type can make the program panic or overflow, and
-  every reply comes to an end. In particular, some number always fits between a small scrap's best
-  pulls.
+  every reply comes to an end.
+
+### Scraps and their worths
+- A pull in one scrap leaves the others alone, and their worths add up.
+- Each scrap is one whole piece. Cables tie its columns together and to no others, and it has every
+  stitch in those columns.
+- A small scrap gets its one exact worth, by Conway's rule of the simplest number. A larger scrap
+  counts as an estimate, and so does any sum that includes it.
+
+### Red
+- A win that red declares certain is never lost, and it's never taken back in that game. That holds
+  for a gentle red too.
+- If all scraps are small when its turn comes, red finds and declares any win that it can force,
+  unless it goes easy in that round.
+- A red that isn't gentle always makes the pull that it ranks first. A gentle one goes easy just when
+  "A gentle red" above says, and then leaves its second-best sum. Nothing that you type, even
+  `retry`, changes whether it's gentle.
+- "Red declares: my win is certain." is said in the round in which it declares, with the tutor on or
+  off, and never before. The lines that announce a winner are said only of the side that has won.
+
+### The tutor
+- It says "Red went easy" only if another pull in that round would have left red a better exact sum.
+- When it explains the pull that it ranks first, it says that a side "can force a win" just when that
+  pull leaves only small scraps, and that side can.
+- It judges a pull a blunder only if you could force a win before it and can't after it. If all scraps
+  were small before such a pull, it never misses it.
+- The round that it picks for you to retry has such a pull. It always picks one if any was made while
+  all scraps were small.
+- Its words for a sum in `try`, a verdict or a review, and for the scrap's worth in `why`, end with
+  "(estimate)" just when that's an estimate.
 
 ### Where the proofs stop
-- The claims about words cover those exact sentences, as they're passed to `Session.say`. Wrapping
-  and printing them is only tested, and so is the absence of other lines that promise a win.
+- The proofs cover what the tutor works out, and the words that are quoted above. That it all reaches
+  the screen rightly is only tested. That includes the printed verdict, the round in a review's last
+  sentence, each worth's digits and side, that `hint` is about the sweater as it now stands, and that
+  no other line promises a win.
 - Running out of memory or stack isn't ruled out, though the solver is under 300 calls deep. A
   line of input is held whole, however long it is, and solved scraps are remembered across retries.
 - Knitting isn't proved to end. Its arithmetic, and that the side that's ahead has a stitch to dye,
@@ -164,6 +173,7 @@ These hold for every pattern of colors and cables, and every line of play.
 - Which of several equal pulls a gentle red makes, the pulls and sums that the tutor then names, that
   nothing tells of going easy with the tutor off or in `finish`, and that a review names the latest
   blunder. The watcher works out each of red's pulls by itself, gentle or not.
+- That `finish` plays the tutor's pulls for you until the game is over.
 - That a retried game answers every line just as a fresh one with only the kept rounds does.
 - Reading your commands and options, the exit codes, and when stitches are colored.
 - Knitting: a sweater starts in one piece, its worth or its estimate gives you the edge that you
