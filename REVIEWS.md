@@ -38,3 +38,36 @@ In a scratch copy, `stet prove` still passed with all of these slips: every verd
 blunder, a review's last sentence names the wrong round, `hint` describes the starting sweater, "for
 blue" and "for red" are swapped, and `finish` makes the pull that's ranked last. The program has none
 of them, but only tests stand in their way.
+
+## 2027-01-08, at 9228c34
+No bug was found. I looked where the review above didn't, and didn't check again what's called proved.
+
+### What I tried
+- Play while a scrap is still too large, and the rest of what's printed. In 3,000 whole games of every
+  size and edge, gentle or not, a separate model wrote out each of 200,716 replies to a pull, `hint`,
+  `try` or `why`, and all matched word for word. That took in each estimate's digits, 2,333 pulls that
+  red chose by an estimate, the order of equal pulls, the Costs column, "falls into", and the picture's
+  cables, loose yarn and brackets. No line was over 80 columns.
+- Knitting, which isn't proved to end, on 50,000 random seeds: 40,000 `baby`, 8,000 `child` and 2,000
+  `adult`. Each came out in one piece and showed the edge that was asked for. The slowest took 1 s.
+- Slow replies. On 3,225 `child` and `adult` sweaters, I played four games each, pulling from the hem
+  up or so as to keep the scraps hard to solve. No reply or `review` took over 0.25 s.
+- Memory across retries. 3,000 random games on one `adult` sweater, each followed by `retry 1`, took
+  81 MB after 100 games and 209 MB after all of them.
+- On a terminal: stopping and continuing, a resize signal, Ctrl-D on an empty line and after a pull,
+  an arrow key, and input that doesn't block. Through pipes: a line at a time, a byte-order mark, 11
+  idle minutes, and a reader that stalls for 70 s. No line or prompt was lost or held back. Output to
+  a full disk ends the program with a message and exit code 101.
+
+### For the owner to decide
+NOTES.md allows both of these. The three above still stand.
+
+1. **`adult` at edge 0 can seem unwinnable too**, like `child` in item 2 above. `finish` loses on 4 of
+   the first 200 seeds: 90, 97, 138 and 174. It still loses after every possible first pull, so
+   `retry 1` doesn't help a player who follows the tutor from there. I didn't solve these exactly. At
+   the default edge, `finish` lost on none of 400 `adult` seeds, and on 3 of 2,000 `child` seeds (88,
+   575 and 1353), none of which can be won against the best play.
+2. **A verdict can advise a pull that's no better.** With `--seed 174 --size adult --edge 0`, `l9` gets
+   "unsure. l9 leaves 0.56 for blue (estimate). I'd have pulled k9, which leaves 0.56 for blue
+   (estimate)." The two estimates are equal, so a beginner may look for a difference that the tutor
+   doesn't see. It happened 51 times in the 3,000 games. Should a tie go unnamed, as it does for `best`?
