@@ -1,12 +1,7 @@
 # Notes
 
 ## Open questions about the spec
-- Should a gentle red ever give back a win that it has declared? The `--gentle` ticket has it go easy
-  in each even round once the scraps are small, but that could break rule 5, which the ticket doesn't
-  name. So rule 5 wins: after declaring, red goes easy only if that pull keeps its win certain.
-  Otherwise it makes its usual pull, with the usual reasoning. A beginner can then recover only by
-  `retry`. The other way would be for a gentle red not to declare. To see it, play `f2` and `c1` with
-  `--seed 0 --size baby --edge 0 --gentle`. Red answers b2, since h2 would leave 1/8 for blue.
+None.
 
 ## Rules that must always hold
 1. Players take turns, and nobody pulls a stitch that's gone or that isn't their own color.
@@ -40,7 +35,8 @@
   turn comes, even during `finish` or after `retry`. It makes the first of its ranked pulls that
   doesn't leave its best sum, unless there's none or that would lose a declared win.
 - Red declares by the pull that it makes. So going easy can give away a win that it hasn't declared,
-  and an easy pull that still makes its win certain is declared as usual.
+  and an easy pull that still makes its win certain is declared as usual. A gentle red never gives
+  back a declared win, so a beginner can then recover only by `retry`.
 - The tutor says that red went easy only in place of its reasoning and its table of pulls, so never
   when it's off or during `finish`.
 - `hint`, `try`, `why` and the verdicts assume the best play by both sides, even if red is gentle. A
