@@ -128,11 +128,20 @@ test "a typed pull is judged just after it's told, and before red's" {
     == ["You pull f4.", "Round 1: best. f4 leaves 1 11/32 for blue.", "Red pulls c4."]
   blunder = session.respond("a1")
   expect blunder.join("\n").contains(
-    "\nRound 2: blunder. a1 leaves 2 1/16 for red. I'd have pulled b4, which leaves 1\n"
-      + "5/16 for blue.\nRed pulls f3"
+    "\nRound 2: blunder. a1 leaves 2 1/16 for red. I'd have pulled b4, which leaves\n"
+      + "1 5/16 for blue.\nRed pulls f3"
   )
   expect blunder.has("Red declares: my win is certain.")
   expect session.respond("g4").has("Round 3: best. g4 leaves 2 1/16 for red.")
+}
+
+test "an estimate that doesn't fit goes to the next line with its label" {
+  var session = Session(knitting.knit(1, :child, 1), false)
+  expect session.respond("try e2").last_items(3) == [
+    "Pulling e2 would take 14 stitches, and leave a sum of",
+    "1.28 for blue (estimate).",
+    "Your pull?",
+  ]
 }
 
 test "a pull that wins the game is judged too" {
