@@ -63,6 +63,38 @@ fn pulled_in(line: Str) -> Stitch? {
   leading_stitch(story) else panic("a pull names its stitch")
 }
 
+// Splits a line at its spaces, except those inside a worth such as "1 5/16 for blue".
+fn unbreakable_parts(line: Str) -> List<Text> {
+  var parts = List<Text>(), is_in_worth = false
+  for word in line.split(' ') {
+    bare = word.trim_chars(ascii_set(",."))
+    if is_in_worth and (bare.has('/') or bare is "for" | "blue" | "red" | "(estimate)") {
+      parts[parts.size - 1] += " {word}"
+    } else {
+      parts.push(word)
+      is_in_worth = word[0].is_digit()
+    }
+
+    if bare != word { is_in_worth = false }
+  }
+
+  parts
+}
+
+// Checks that a sentence goes on to the next line only where its next word, or the whole of its
+// next worth, wouldn't fit. Pictures and tables are indented, and aren't wrapped.
+fn check_wrapping(reply: [Text]) {
+  for at, line in reply[..reply.size - 1] {
+    expect line.is_ascii()
+    if line == "" or line.starts_with(" ") { continue }
+    expect line.size <= 78
+    if line.ends_with(".") { continue }
+    rest = unbreakable_parts(reply[at + 1])
+    expect unbreakable_parts("{line} {reply[at + 1]}") == unbreakable_parts(line) + rest
+    expect "{line} {rest[0]}".size > 78
+  }
+}
+
 data WatchedRound {
   before: Shape,
   pull: Stitch,
@@ -323,12 +355,13 @@ fn Watcher.check_picture(self, reply: [Text], before: Shape, shape: Shape) {
   expect loose.stitches() == before.stitches().filter(stitch => not shape.has(stitch))
 }
 
-// Types a line, and checks the pulls, the declaration and the ending in the reply.
+// Types a line, and checks the pulls, the declaration, the ending and the wrapping in the reply.
 fn Watcher.enter(edit self, edit session: Session, line: Str) -> List<Text> {
   was_game_over = @is_game_over()
   reply = session.respond(line)
   @follow(reply)
   @check_ending(reply, was_game_over)
+  check_wrapping(reply)
   expect session.is_game_over() == @is_game_over() and not session.has_quit
   if @has_declared_win { expect not reply.any(each => each.contains("You win")) }
   reply
