@@ -22,6 +22,7 @@ None.
 10. Without `--gentle`, red never goes easy, and every game goes as if there were no such option.
 11. `--gentle` never changes the sweater that's knitted.
 12. The tutor says that red went easy only if red had a pull that left it a better sum.
+13. No worth is ever split across lines, from its first digit through its side and any "(estimate)".
 
 ## Other rules
 - One person plays blue against the computer, and always pulls first.
@@ -58,7 +59,9 @@ None.
 - A cable is drawn only while it still ties two columns together.
 - A line that isn't a command or a legal pull costs no turn. Case and extra spaces don't matter, and
   an empty line draws the sweater again.
-- A line has no longest length.
+- A line of input has no longest length.
+- Sentences wrap at 78 columns, and are printed with ordinary spaces. A worth that doesn't fit goes
+  whole to the next line.
 - `pull c4` is the same as `c4`, and `?` as `help`. `why c-f` asks about column c, whatever follows
   the hyphen.
 - The end of the input is the same as `quit`. The exit code is 0 whoever wins, and 2 for a bad option

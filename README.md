@@ -83,8 +83,8 @@ fits.
 With the tutor on, a pull that you type is judged at once. The verdict names the pull that `hint`
 would have put first, unless you made it or yours was `best`.
 
-    Round 2: blunder. a1 leaves 2 1/16 for red. I'd have pulled b4, which leaves 1
-    5/16 for blue.
+    Round 2: blunder. a1 leaves 2 1/16 for red. I'd have pulled b4, which leaves
+    1 5/16 for blue.
 
 `review` has every verdict, even with the tutor off and for the pulls that `finish` made. Leaves is
 the sum after your pull, Tutor is the pull that the verdict names, and Red is the reply. Against a

@@ -1,5 +1,4 @@
 // The conversation with the player. It takes a line and returns lines, and uses no ports.
-import unicode/wrapping
 import ./commands { RoundChoice }
 import ./fabric { Color, Column, Shape, Stitch }
 import ./game { Game, Reply }
@@ -10,8 +9,7 @@ import ./solver
 import ./strategy { Option }
 import ./theory
 import ./tutor { Tutor }
-
-const line_width = 78.0
+import ./wording { estimate_ending }
 
 // The lines that promise or announce a result.
 const declaration = "Red declares: my win is certain."
@@ -173,7 +171,7 @@ fn Session.end_reply(edit self) -> List<Text> {
     @say(if @is_game_over() { "Type review, retry or quit." } else { "Your pull?" })
   }
 
-  replace(edit @output, [])
+  replace(edit @output, []).map(line => wording.printable(line))
 }
 
 fn Session.toggle_tutor(edit self) {
@@ -196,7 +194,7 @@ fn Session.preview(edit self, stitch: Stitch) {
   claim identical(@game, old @game)
   claim before Session.say(_, prose) {
     if old @game.shape.has(stitch) {
-      prose.ends_with(" (estimate).") != solver.is_solvable(
+      prose.ends_with(estimate_ending) != solver.is_solvable(
         old @sweater.pattern,
         (old @sweater.pattern).pull(old @game.shape, stitch),
       )
@@ -216,7 +214,7 @@ fn Session.explain_scrap(edit self, column: Column) {
   claim before Session.say(_, prose) {
     if fabric.has_column((old @game.shape).columns(), column) {
       scrap = (old @sweater.pattern).scrap_at(old @game.shape, column)
-      prose.ends_with(" (estimate).") != solver.is_solvable(old @sweater.pattern, scrap)
+      prose.ends_with(estimate_ending) != solver.is_solvable(old @sweater.pattern, scrap)
     }
   }
 
@@ -408,5 +406,5 @@ fn Session.say(edit self, prose: Str) {
   proved require if prose == red_has_won { @game.winner() == :red }
   proved require if prose.starts_with("Tutor: Red went easy") { @game.red_had_a_better_pull() }
 
-  @output += wrapping.at_spaces(prose, line_width, word => F64(word.size))
+  @output += wording.wrap(prose)
 }

@@ -88,7 +88,7 @@ fn check_wrapping(reply: [Text]) {
     expect line.is_ascii()
     if line == "" or line.starts_with(" ") { continue }
     expect line.size <= 78
-    if line.ends_with(".") { continue }
+    if line.ends_with(".") or line.ends_with("!") { continue }
     rest = unbreakable_parts(reply[at + 1])
     expect unbreakable_parts("{line} {reply[at + 1]}") == unbreakable_parts(line) + rest
     expect "{line} {rest[0]}".size > 78

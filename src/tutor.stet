@@ -6,9 +6,8 @@ import ./names
 import ./solver { Appraisal, Solver }
 import ./strategy { Option }
 import ./verdicts
+import ./wording { estimate_ending, estimate_label, worth_text }
 import ./worth
-
-const estimate_label = " (estimate)"
 
 // How many of the best pulls are compared.
 const shown_options = 3
@@ -17,24 +16,6 @@ pub type Tutor { pub readonly solver: Solver }
   claim every method { @solver.pattern == old @solver.pattern }
 
 pub fn Tutor.new(pattern: Pattern) -> Tutor { Tutor { solver: Solver(pattern) } }
-
-// Says how many spare moves something is worth, and whose they are. Every worth that the tutor
-// prints goes through here, so an estimate can't pass for exact.
-fn worth_text(appraisal: Appraisal) -> Text {
-  claim appraisal.is_exact != result.ends_with(" (estimate)")
-
-  side = match appraisal.worth.sign() {
-    1 => " for blue"
-    -1 => " for red"
-    else => ""
-  }
-
-  if appraisal.is_exact {
-    worth.fraction_text(appraisal.worth) + side
-  } else {
-    worth.decimal_text(appraisal.worth) + side + estimate_label
-  }
-}
 
 fn indented_table(rows: [List<Text>], alignments: [unicode.Align]) -> List<Text> {
   unicode.format_table(rows, alignments).lines().map(line => "  {line.trim_end()}")
@@ -45,7 +26,7 @@ pub fn Tutor.options(edit self, shape: Shape, player: Color) -> List<Option> {
 }
 
 pub fn Tutor.sum_text(edit self, shape: Shape) -> Text {
-  claim solver.is_solvable(@solver.pattern, shape) != result.ends_with(" (estimate)")
+  claim solver.is_solvable(@solver.pattern, shape) != result.ends_with(estimate_label)
 
   worth_text(@solver.appraise(shape))
 }
@@ -53,7 +34,7 @@ pub fn Tutor.sum_text(edit self, shape: Shape) -> Text {
 // Explains how a scrap gets its worth.
 pub fn Tutor.derivation(edit self, scrap: Shape) -> Text {
   proved require not scrap.is_empty()
-  claim solver.is_solvable(@solver.pattern, scrap) != result.ends_with(" (estimate).")
+  claim solver.is_solvable(@solver.pattern, scrap) != result.ends_with(estimate_ending)
   claim result.starts_with("Scrap")
 
   opening = "Scrap {names.of_scrap(scrap)} has {scrap.size().with_noun("stitch", "stitches")}"
@@ -190,7 +171,7 @@ pub data Review { lines: List<Text>, blunder: Int? }
 spec fn reviews_rightly(row: [Text], pattern: Pattern, round: Round) -> Bool {
   [_, _, verdict, leaves, _, _] = row else return false
   verdicts.blames_rightly(verdict == "blunder", pattern, round.before, round.pull)
-    and leaves.ends_with(" (estimate)")
+    and leaves.ends_with(estimate_label)
       != solver.is_solvable(pattern, pattern.pull(round.before, round.pull))
 }
 
@@ -235,7 +216,7 @@ fn name_or_dash(stitch: Stitch?) -> Text { names.of_stitch(stitch else return "-
 
 fn Tutor.sum_left_by(edit self, shape: Shape, stitch: Stitch) -> Text {
   claim solver.is_solvable(@solver.pattern, @solver.pattern.pull(shape, stitch))
-    != result.ends_with(" (estimate)")
+    != result.ends_with(estimate_label)
 
   @sum_text(@solver.pattern.pull(shape, stitch))
 }

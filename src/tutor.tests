@@ -6,14 +6,15 @@ const large = "#x# #x# #x# o / # #x# #x# # / " + "# # # # # # / ".repeat(5)
 fn scraps_in(drawing: Str) -> Text {
   sample = drawn(drawing)
   var tutor = Tutor(sample.pattern)
-  tutor.scrap_table(sample.shape).join("\n")
+  wording.printable(tutor.scrap_table(sample.shape).join("\n"))
 }
 
 fn advice(drawing: Str, player: Color) -> Text {
   sample = drawn(drawing)
   var tutor = Tutor(sample.pattern)
   options = tutor.options(sample.shape, player)
-  ([reasoning(player, options)] + tutor.option_table(sample.shape, player, options)).join("\n")
+  lines = [reasoning(player, options)] + tutor.option_table(sample.shape, player, options)
+  wording.printable(lines.join("\n"))
 }
 
 test "each scrap is listed with its exact worth, and then their sum" {
@@ -33,23 +34,6 @@ test "a large scrap is labeled an estimate, and so is any sum that includes it" 
       g             1  1 for red
       Sum          43  41.00 for blue (estimate)
     """
-}
-
-type AnyWorth = Int where -worth.max_worth <= it <= worth.max_worth
-
-test "an exact worth reads back from its text, however fine it is" (value: AnyWorth) {
-  var total = 0
-  text = worth_text(Appraisal { worth: value, is_exact: true })
-  (amount, side) = text.cut_text(" for ")
-  for term in amount.words() {
-    (above, below) = term.cut('/')
-    numerator = above.to_int() else panic("a number")
-    denominator = (below else "1").to_int() else panic("a number")
-    total += numerator * (worth.whole_move / denominator)
-  }
-
-  expect total == value.abs()
-  expect (side == "blue") == (value > 0) and (side == "red") == (value < 0)
 }
 
 test "the best pulls are compared by cost and by sum" {
@@ -84,7 +68,7 @@ test "the tutor says when a certain win was preferred to a better estimate" {
 fn derivation_of(drawing: Str) -> Text {
   sample = drawn(drawing)
   var tutor = Tutor(sample.pattern)
-  tutor.derivation(sample.pattern.scraps(sample.shape)[0])
+  wording.printable(tutor.derivation(sample.pattern.scraps(sample.shape)[0]))
 }
 
 test "a scrap's worth is derived from each side's best pull" {
