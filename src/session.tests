@@ -400,3 +400,50 @@ test "where going easy would lose a declared win, red's usual pull is explained 
   expect round.contains("Tutor: Of red's 7 pulls, none leaves it a better sum than b2.")
   expect session.respond("finish").has("You have nothing left to pull. Red wins.")
 }
+
+// Blue's best sum here is a certain loss, and it can still win by a pull that leaves an estimate.
+fn session_near_a_loss() -> Session {
+  var session = Session(knitting.knit(276, :child, 0), false)
+  _ = session.respond("h4")
+  session
+}
+
+test "hint and a verdict put an estimate before a certain loss" {
+  var session = session_near_a_loss()
+  expect session.respond("hint").join("\n") == """
+    Tutor: Of blue's 29 pulls, c4 is the best that isn't a certain loss. A scrap
+    is still too large to solve, so nothing is certain.
+      Pull  Scrap  Costs blue  Leaves a sum of
+      c4    a-l    unknown     0.01 for red (estimate)
+      e5    a-l    unknown     0.02 for red (estimate)
+      c5    a-l    unknown     0.03 for red (estimate)
+    Your pull?
+    """
+  expect session.answer("i2").contains(
+    "Round 2: unsure. i2 leaves 43/4096 for red. "
+      + "I'd have pulled c4, which leaves 0.01 for red (estimate). Red pulls"
+  )
+
+  _ = session.respond("retry")
+  expect session.answer("c4")
+    .contains("Round 2: unsure. c4 leaves 0.01 for red (estimate). Red pulls")
+  expect session.answer("hint")
+    .starts_with("Tutor: Of blue's 26 pulls, none leaves it a better sum than e5.")
+}
+
+test "finish passes over a certain loss, and wins" {
+  var session = session_near_a_loss()
+  for line in ["c4", "retry 2"] { _ = session.respond(line) }
+  expect session.respond("finish").has("Red has nothing left to pull. You win!")
+  expect session.review_rows()[1..3].map(row => "{row[1]} {row[5]}") == ["c4 e7", "e5 d4"]
+}
+
+test "red still ranks a certain loss by its sum" {
+  var session = Session(knitting.knit(7, :child, 0), false)
+  round = session.respond("c5")
+  expect round.any(line => line.starts_with("Red pulls f3"))
+  expect round.join(" ").contains("Tutor: Of red's 34 pulls, none leaves it a better sum than f3.")
+  rows = round.filter(line => line.contains("unknown"))
+  expect rows.map(row => row.trim().cut(' ').0) == ["f3", "j5", "j6"]
+  expect rows[0].ends_with(" 597/2048 for blue")
+}
