@@ -229,6 +229,9 @@ fn Session.explain_scrap(edit self, column: Column) {
 fn Session.finish(edit self) {
   proved require @is_between_rounds()
   claim @is_between_rounds()
+  claim before Session.play_round(session, stitch, _) {
+    strategy.is_no_needless_loss(session.sweater.pattern, session.game.shape, stitch)
+  }
 
   while not @is_game_over() {
     invariant @is_between_rounds()
@@ -341,6 +344,12 @@ fn Session.explain_reply(edit self, shape: Shape, reply: Reply) {
 fn Session.explain(edit self, shape: Shape, player: Color, options: [Option]) {
   proved require not options.is_empty()
   proved require every option in options { option.is_sound(@sweater.pattern, shape, player) }
+
+  // A hint is about the sweater as it stands, and advises no certain loss that could be avoided.
+  proved require if player == :blue {
+    shape == @game.shape
+      and strategy.is_no_needless_loss(@sweater.pattern, shape, options[0].stitch)
+  }
 
   // To the player, the tutor's promise of a win is as good as a declaration.
   claim before Session.say(_, prose) {

@@ -23,6 +23,19 @@ pub spec fn is_known_to_win(pattern: Pattern, shape: Shape, player: Color, stitc
   is_solvable(pattern, left) and not can_force_win(pattern, left, player.other())
 }
 
+// After this pull of blue's every scrap is small, and red can force a win.
+spec fn is_known_to_lose(pattern: Pattern, shape: Shape, stitch: Stitch) -> Bool {
+  left = pattern.pull(shape, stitch)
+  is_solvable(pattern, left) and can_force_win(pattern, left, :red)
+}
+
+// This pull of blue's is a certain loss only if all of them are.
+pub spec fn is_no_needless_loss(pattern: Pattern, shape: Shape, stitch: Stitch) -> Bool {
+  not is_known_to_lose(pattern, shape, stitch) or every other: Stitch {
+    if pattern.can_pull(shape, :blue, other) { is_known_to_lose(pattern, shape, other) }
+  }
+}
+
 // Another of red's pulls would leave it a better exact sum than this one does.
 pub spec fn red_can_do_better(pattern: Pattern, shape: Shape, stitch: Stitch) -> Bool {
   any other: Stitch {
@@ -94,6 +107,9 @@ pub fn ranked_options(edit solver: Solver, shape: Shape, player: Color) -> List<
   }
 
   claim has_exact_sums_in_order(result, player)
+  claim if player == :blue and result.first() is some(first) {
+    is_no_needless_loss(pattern, shape, first.stitch)
+  }
 
   var options = List<Option>()
   stitches = solver.pattern.pulls(shape, player)
