@@ -23,6 +23,8 @@ None.
 11. `--gentle` never changes the sweater that's knitted.
 12. The tutor says that red went easy only if red had a pull that left it a better sum.
 13. No worth is ever split across lines, from its first digit through its side and any "(estimate)".
+14. `hint` and `finish` choose a certain loss, which leaves an exact sum for red, only if all of the
+    player's pulls are certain losses.
 
 ## Other rules
 - One person plays blue against the computer, and always pulls first.
@@ -30,8 +32,8 @@ None.
   adult sizes that's an estimate, which can be off by over two moves. So a rare large sweater, such
   as `--seed 88`, may be lost from the start.
 - The computer prefers a certain win to any estimate. Otherwise it ranks the best sum first, and of
-  equal pulls the lowest, and then the leftmost. It makes the first unless it goes easy. `hint` ranks
-  pulls the same way.
+  equal pulls the lowest, and then the leftmost. It makes the first unless it goes easy. It doesn't
+  gamble: a certain loss comes before an estimate that looks worse.
 - With `--gentle`, red goes easy in each even-numbered round in which every scrap is small when its
   turn comes, even during `finish` or after `retry`. It makes the first of its ranked pulls that
   doesn't leave its best sum, unless there's none or that would lose a declared win.
@@ -42,8 +44,10 @@ None.
   when it's off or during `finish`.
 - `hint`, `try`, `why` and the verdicts assume the best play by both sides, even if red is gentle. A
   gentle game can have several blunders. `review` marks each, and its last sentence names the latest.
-- Neither red nor `hint` gambles to avoid a certain loss. The best sum comes first even if it's an
-  exact loss, and another pull leaves only an estimate.
+- `hint`, its table, `finish` and the verdicts rank the player's certain wins first, then pulls that
+  leave an estimate, and then certain losses. In each group the best sum comes first, and ties go as
+  they do for red. If the first leaves an estimate and a certain loss has a better sum, `hint` calls
+  it "the best that isn't a certain loss".
 - The computer declares a certain win once, even if the tutor is off. A declaration that carries
   over a `retry` isn't said again. It never resigns.
 - Each of the player's pulls, even one that `finish` makes, gets the first verdict that fits of

@@ -49,6 +49,9 @@ runs under each scrap.
 | `tutor` | turn the tutor off or on |
 | `show`, `help`, `quit` | draw the sweater again, read the rules, or leave |
 
+`hint` and `finish` put your certain wins first, then pulls that leave an estimate, and last certain
+losses, which leave an exact sum for red. In each group, the best sum comes first.
+
 | Option | Meaning |
 |-|-|
 | `--seed N` | Which sweater to knit. Without it, you get a random one. |

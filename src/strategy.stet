@@ -17,6 +17,10 @@ pub fn Option.is_certain_win(self, player: Color) -> Bool {
   @leaves.is_exact and lead(player, @leaves.worth) >= 0
 }
 
+pub fn Option.is_certain_loss(self, player: Color) -> Bool {
+  @leaves.is_exact and lead(player, @leaves.worth) < 0
+}
+
 // After this pull every scrap is small, and the other player can't force a win.
 pub spec fn is_known_to_win(pattern: Pattern, shape: Shape, player: Color, stitch: Stitch) -> Bool {
   left = pattern.pull(shape, stitch)
@@ -91,7 +95,8 @@ pub spec fn has_exact_sums_in_order(options: [Option], player: Color) -> Bool {
 }
 
 // Lists all of a player's pulls, best first. A certain win comes before any estimate, however good
-// that looks. Of two pulls that are otherwise equal, the lower one comes first.
+// that looks. Blue's certain losses come after any estimate, while red ranks the two together by
+// their sums. Of two pulls that are otherwise equal, the lower one comes first.
 pub fn ranked_options(edit solver: Solver, shape: Shape, player: Color) -> List<Option> {
   spec pattern = old solver.pattern
   claim solver.pattern == pattern
@@ -123,7 +128,12 @@ pub fn ranked_options(edit solver: Solver, shape: Shape, player: Color) -> List<
   }
 
   options.sort_by(option => {
-    (not option.is_certain_win(player), -lead(player, option.leaves.worth), -option.stitch.row)
+    (
+      not option.is_certain_win(player),
+      player is :blue and option.is_certain_loss(player),
+      -lead(player, option.leaves.worth),
+      -option.stitch.row,
+    )
   })
 
   options

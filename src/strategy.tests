@@ -45,7 +45,7 @@ test "of equal pulls, the lowest comes first, and then the leftmost" {
     == [(1, 1), (1, 2), (0, 0)]
 }
 
-test "with no certain win, the pull that leaves the best sum comes first" {
+test "among only estimates or only certain losses, the pull that leaves the best sum comes first" {
   // Two scraps of 42 stitches, so every sum is an estimate.
   large =
     "#xo ox# #xo ox# #xo ox# / o #xo #x# o # oxo #x# o / " + "# o o # o # o # # o # o / ".repeat(5)

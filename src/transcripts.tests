@@ -233,10 +233,11 @@ fn Watcher.check_scrap_table(edit self, rows: [Text]) {
 fn Watcher.check_advice(edit self, reply: [Text], shape: Shape, player: Color) {
   rows = table_in(reply, "Pull  Scrap")
   expect rows.size == min(@pattern.pulls(shape, player).size, 3)
+  outcomes = @ranked_outcomes(shape, player)
   for rank, row in rows {
     stitch = leading_stitch(row) else panic("a row names its stitch")
     left = @pattern.pull(shape, stitch)
-    expect @pattern.can_pull(shape, player, stitch)
+    expect stitch == outcomes[rank].pull
     expect row.contains("unknown") == (scrap_around(@pattern, shape, stitch).size() > 40)
     @check_worth(row, left)
     if rank > 0 { continue }
@@ -245,6 +246,9 @@ fn Watcher.check_advice(edit self, reply: [Text], shape: Shape, player: Color) {
     expect prose.contains("blue can force a win") == (winner == :blue)
     expect prose.contains("red can force a win") == (winner == :red)
     expect prose.contains("nothing is certain") == (winner is none)
+    has_better_sum = outcomes.any(other => other.lead(player) > outcomes[0].lead(player))
+    expect prose.contains("isn't a certain loss") == (has_better_sum and winner is none)
+    expect prose.contains("doesn't rest on an estimate") == (has_better_sum and winner == player)
   }
 }
 
@@ -257,6 +261,11 @@ fn Outcome.lead(self, player: Color) -> Int {
 
 fn Outcome.is_win(self, player: Color) -> Bool { @is_exact and @lead(player) >= 0 }
 
+// Wins come first. Only blue puts estimates before losses.
+fn Outcome.group(self, player: Color) -> Int {
+  if @is_win(player) { 0 } else if player == :blue and not @is_exact { 1 } else { 2 }
+}
+
 fn Watcher.outcome(edit self, shape: Shape, pull: Stitch) -> Outcome {
   left = @pattern.pull(shape, pull)
   Outcome { pull, sum: @judge.appraise(left).worth, is_exact: not has_large_scrap(@pattern, left) }
@@ -267,7 +276,7 @@ fn Watcher.ranked_outcomes(edit self, shape: Shape, player: Color) -> List<Outco
   var outcomes = List<Outcome>()
   for pull in @pattern.pulls(shape, player) { outcomes.push(@outcome(shape, pull)) }
   outcomes.sorted_by(
-    each => (not each.is_win(player), -each.lead(player), -each.pull.row, each.pull.column)
+    each => (each.group(player), -each.lead(player), -each.pull.row, each.pull.column)
   )
 }
 

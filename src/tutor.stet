@@ -115,7 +115,13 @@ pub fn reasoning(player: Color, options: [Option]) -> Text {
   choice = if options.size == 1 {
     "{name} is {player}'s only pull."
   } else if options.any(option => strategy.lead(player, option.leaves.worth) > lead) {
-    "Of {player}'s {options.size} pulls, {name} is the best that doesn't rest on an estimate."
+    merit = if best.leaves.is_exact {
+      "doesn't rest on an estimate"
+    } else {
+      "isn't a certain loss"
+    }
+
+    "Of {player}'s {options.size} pulls, {name} is the best that {merit}."
   } else {
     "Of {player}'s {options.size} pulls, none leaves it a better sum than {name}."
   }

@@ -44,8 +44,7 @@ pub fn judge(edit solver: Solver, shape: Shape, stitch: Stitch) -> Judgment {
   made = options.first_where(option => option.stitch == stitch)
     else panic("every legal pull is an option")
   first = options[0]
-  is_certain_loss = made.leaves.is_exact and made.leaves.worth < 0
-  verdict: Verdict = if is_certain_loss and first.is_certain_win(:blue) {
+  verdict: Verdict = if made.is_certain_loss(:blue) and first.is_certain_win(:blue) {
     :blunder
   } else if not solver.appraise(shape).is_exact {
     :unsure
