@@ -185,3 +185,37 @@ test "a round on a known seed, as in README.md" with scenarios {
     expect run_command("--seed 3 --size baby", input: "f4\nquit\n").stdout == expected + "\n"
   })
 }
+
+const lost_warning = """
+  Tutor: This sweater is lost against red's best play, whatever the estimate
+  says. Try another seed.
+  """
+
+test "the opening calls a sweater lost, just before its prompt" with scenarios {
+  options = each(
+    "--seed 88",
+    "--seed 88 --gentle",
+    "--seed 1140 --edge 0",
+    "--seed 174 --size adult --edge 0",
+  )
+  with_tool(() => {
+    expect run_command(options).stdout.contains("(estimate)\n\n{lost_warning}\nYour pull?\n")
+  })
+}
+
+test "a sweater isn't called lost if no pull of red's shows it" with scenarios {
+  options = each("--seed 1", "--seed 3 --size baby", "--seed 90 --size adult --edge 0")
+  with_tool(() => {
+    expect run_command(options).stdout.contains("\n\nYour pull?\n")
+  })
+}
+
+test "a lost sweater is played as usual, and the warning isn't repeated" with scenarios {
+  with_tool(() => {
+    output = run_command("--seed 88", input: "show\ne7\nretry 1\n").stdout
+    expect output.count(lost_warning) == 1
+    (earlier, later) = output.cut_text("Red pulls h2")
+    expect not earlier.contains("declares")
+    expect later?.contains("Red declares: my win is certain.") == true
+  })
+}
