@@ -10,6 +10,7 @@ import ./solver { Solver }
 import ./worth
 
 const declaration = "Red declares: my win is certain."
+const lost_warning = "Tutor: This sweater is lost"
 
 // One stitch is right under the other, or under one that a cable crosses the other with.
 fn are_joined(pattern: Pattern, a: Stitch, b: Stitch) -> Bool {
@@ -280,6 +281,14 @@ fn Watcher.ranked_outcomes(edit self, shape: Shape, player: Color) -> List<Outco
   )
 }
 
+// Checks that the sweater is called lost just if some pull of red's would make its win certain.
+fn Watcher.check_opening(edit self, opening: [Text]) {
+  is_lost = @ranked_outcomes(@shape, :red).any(outcome => outcome.is_win(:red))
+  expect opening.any(line => line.starts_with(lost_warning)) == is_lost
+  @check_ending(opening, was_game_over: false)
+  check_wrapping(opening)
+}
+
 // Returns the pull that README.md has red make now.
 fn Watcher.expected_reply(edit self) -> Stitch {
   outcomes = @ranked_outcomes(@shape, :red)
@@ -371,6 +380,7 @@ fn Watcher.enter(edit self, edit session: Session, line: Str) -> List<Text> {
   @follow(reply)
   @check_ending(reply, was_game_over)
   check_wrapping(reply)
+  expect not reply.any(each => each.starts_with(lost_warning))
   expect session.is_game_over() == @is_game_over() and not session.has_quit
   if @has_declared_win { expect not reply.any(each => each.contains("You win")) }
   reply
@@ -449,7 +459,7 @@ fn watch_game(seed: Int, sweater: Sweater, is_gentle: Bool) {
   pattern = sweater.pattern
   var rng = random.new(seed), session = Session(sweater, false, is_gentle)
   var watcher = Watcher { pattern, shape: sweater.shape, judge: Solver(pattern), is_gentle }
-  watcher.check_ending(session.greet(), was_game_over: false)
+  watcher.check_opening(session.greet())
   while not session.is_game_over() {
     if rng.chance(0.3) {
       _ = watcher.enter(edit session, "tutor")
