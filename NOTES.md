@@ -25,12 +25,12 @@ None.
 13. No worth is ever split across lines, from its first digit through its side and any "(estimate)".
 14. `hint` and `finish` choose a certain loss, which leaves an exact sum for red, only if all of the
     player's pulls are certain losses.
+15. A sweater is called lost only if the player can't force a win on it.
 
 ## Other rules
 - One person plays blue against the computer, and always pulls first.
 - The sweater starts with the player ahead by the edge plus 1/4 to 3/4 of a move. On the child and
-  adult sizes that's an estimate, which can be off by over two moves. So a rare large sweater, such
-  as `--seed 88`, may be lost from the start.
+  adult sizes that's an estimate, so a rare large sweater may be lost from the start.
 - The computer prefers a certain win to any estimate. Otherwise it ranks the best sum first, and of
   equal pulls the lowest, and then the leftmost. It makes the first unless it goes easy. It doesn't
   gamble: a certain loss comes before an estimate that looks worse.

@@ -59,6 +59,17 @@ losses, which leave an exact sum for red. In each group, the best sum comes firs
 | `--edge N` | Your head start in spare moves, from 0 to 3. The default is 1, and 0 forgives almost nothing. It's exact on `baby`. On `child` and `adult` it's an estimate, so a rare sweater is lost from the start. |
 | `--gentle` | Red goes easy in some rounds. The sweater is the same. |
 
+### A sweater that's lost from the start
+An estimate has been off by nearly five moves (`--seed 1321 --edge 0`), so a sweater that looks good
+for you may be lost. If `try` of any red stitch in the whole sweater would show an exact sum of 0 or
+for red, as `try g1` does with `--seed 88`, the opening says:
+
+    Tutor: This sweater is lost against red's best play, whatever the estimate
+    says. Try another seed.
+
+That rule misses some lost sweaters. The warning is given with `--gentle` too, and `show` and `retry`
+don't repeat it. It isn't a declaration by red, and you can play on as usual.
+
 ### A gentle red
 With `--gentle`, red goes easy in each even-numbered round in which every scrap is small when its turn
 comes. It passes over all the pulls that leave its best sum, and makes the next one. If the tutor is

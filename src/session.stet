@@ -15,6 +15,7 @@ import ./wording { estimate_ending }
 const declaration = "Red declares: my win is certain."
 const blue_has_won = "Red has nothing left to pull. You win!"
 const red_has_won = "You have nothing left to pull. Red wins."
+const lost_warning = "Tutor: This sweater is lost against red's best play, whatever the estimate says. Try another seed."
 
 const no_rounds = "No round has been played."
 
@@ -93,6 +94,7 @@ pub fn Session.greet(edit self) -> List<Text> {
   red = picture.symbol(:red, @is_colored)
   @output.push("You are blue ({blue}), and the computer is red ({red}). Type help for the rules.")
   @show(@game.shape)
+  if @tutor.knows_blue_is_lost(@game.shape) { @say(lost_warning) }
   @announce_any_winner()
   @end_reply()
 }

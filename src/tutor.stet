@@ -25,6 +25,12 @@ pub fn Tutor.options(edit self, shape: Shape, player: Color) -> List<Option> {
   strategy.ranked_options(edit @solver, shape, player)
 }
 
+// If red could spend a pull and still be certain to win, blue is lost however good the estimate
+// looks. This misses some lost sweaters.
+pub fn Tutor.knows_blue_is_lost(edit self, shape: Shape) -> Bool {
+  @options(shape, :red).any(option => option.is_certain_win(:red))
+}
+
 pub fn Tutor.sum_text(edit self, shape: Shape) -> Text {
   claim solver.is_solvable(@solver.pattern, shape) != result.ends_with(estimate_label)
 
