@@ -94,7 +94,7 @@ pub fn Session.greet(edit self) -> List<Text> {
   red = picture.symbol(:red, @is_colored)
   @output.push("You are blue ({blue}), and the computer is red ({red}). Type help for the rules.")
   @show(@game.shape)
-  if @tutor.knows_blue_is_lost(@game.shape) { @say(lost_warning) }
+  if @tutor.knows_blue_is_lost(@sweater.shape) { @say(lost_warning) }
   @announce_any_winner()
   @end_reply()
 }
@@ -415,6 +415,10 @@ fn Session.say(edit self, prose: Str) {
   proved require if prose == declaration { @game.has_declared_win }
   proved require if prose == blue_has_won { @game.winner() == :blue }
   proved require if prose == red_has_won { @game.winner() == :red }
+  proved require if prose == lost_warning {
+    not theory.can_force_win(@sweater.pattern, @sweater.shape, :blue)
+  }
+
   proved require if prose.starts_with("Tutor: Red went easy") { @game.red_had_a_better_pull() }
 
   @output += wording.wrap(prose)

@@ -77,6 +77,55 @@ pub proof fn the_sign_names_the_winner(pattern: Pattern, shape: Shape, value: In
   }
 }
 
+// Having to pull never helps. If blue can force a win by pulling next, it still can after any pull
+// of red's. This needs no worths, so it holds for scraps of any size.
+pub proof fn a_red_pull_spoils_no_win(pattern: Pattern, shape: Shape, red: Stitch) {
+  require can_force_win(pattern, shape, :blue), pattern.can_pull(shape, :red, red)
+  decreases (shape.size(), 1)
+  claim can_force_win(pattern, pattern.pull(shape, red), :blue)
+
+  prove every blue: Stitch {
+    if pattern.can_pull(shape, :blue, blue)
+        and not can_force_win(pattern, pattern.pull(shape, blue), :red) {
+      can_force_win(pattern, pattern.pull(shape, red), :blue)
+    }
+  } by {
+    a_winning_pull_can_wait(pattern, shape, blue, red)
+  }
+}
+
+// Blue answers with the pull that it would have won by, unless red's has already unraveled that.
+proof fn a_winning_pull_can_wait(pattern: Pattern, shape: Shape, blue: Stitch, red: Stitch) {
+  require pattern.can_pull(shape, :blue, blue), pattern.can_pull(shape, :red, red)
+  require not can_force_win(pattern, pattern.pull(shape, blue), :red)
+  decreases (shape.size(), 0)
+  claim can_force_win(pattern, pattern.pull(shape, red), :blue)
+
+  spec after_blue = pattern.pull(shape, blue)
+  spec after_red = pattern.pull(shape, red)
+  spec after_both = pattern.pull(after_blue, red)
+  fabric.pulls_commute(pattern, shape, blue, red)
+
+  // Two stitches can't each hang from the other.
+  prove after_blue.has(red) or after_red.has(blue)
+  if not after_blue.has(red) {
+    fabric.a_missing_stitch_takes_nothing(pattern, after_blue, red)
+  } else if not after_red.has(blue) {
+    fabric.a_missing_stitch_takes_nothing(pattern, after_red, blue)
+  } else {
+    prove can_force_win(pattern, after_both, :blue)
+    prove every next: Stitch {
+      if pattern.can_pull(after_both, :red, next) {
+        can_force_win(pattern, pattern.pull(after_both, next), :blue)
+      }
+    } by {
+      a_red_pull_spoils_no_win(pattern, after_both, next)
+    }
+
+    prove not can_force_win(pattern, after_both, :red)
+  }
+}
+
 // A shape has only one exact worth.
 pub proof fn a_worth_is_unique(pattern: Pattern, shape: Shape, a: Int, b: Int) {
   require is_worth(pattern, shape, a), is_worth(pattern, shape, b)

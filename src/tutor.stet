@@ -5,6 +5,7 @@ import ./game { Round }
 import ./names
 import ./solver { Appraisal, Solver }
 import ./strategy { Option }
+import ./theory { can_force_win }
 import ./verdicts
 import ./wording { estimate_ending, estimate_label, worth_text }
 import ./worth
@@ -28,6 +29,21 @@ pub fn Tutor.options(edit self, shape: Shape, player: Color) -> List<Option> {
 // If red could spend a pull and still be certain to win, blue is lost however good the estimate
 // looks. This misses some lost sweaters.
 pub fn Tutor.knows_blue_is_lost(edit self, shape: Shape) -> Bool {
+  spec pattern = old @solver.pattern
+  claim result == any stitch: Stitch {
+    pattern.can_pull(shape, :red, stitch) and strategy.is_known_to_win(pattern, shape, :red, stitch)
+  }
+
+  claim if result { not can_force_win(pattern, shape, :blue) }
+
+  prove every stitch: Stitch {
+    if can_force_win(pattern, shape, :blue) and pattern.can_pull(shape, :red, stitch) {
+      can_force_win(pattern, pattern.pull(shape, stitch), :blue)
+    }
+  } by {
+    theory.a_red_pull_spoils_no_win(pattern, shape, stitch)
+  }
+
   @options(shape, :red).any(option => option.is_certain_win(:red))
 }
 
