@@ -178,6 +178,23 @@ test "on a sweater that's too large to solve, a pull is unsure unless it's a kno
     == "blunder. g1 leaves 91/256 for red. I'd have pulled f3, which leaves 1 165/256 for blue."
 }
 
+test "a verdict names no pull whose estimate is printed like the player's" {
+  var session = Session(knitting.knit(174, :adult, 0), false)
+  expect session.answer("hint").contains("none leaves it a better sum than k9.")
+
+  // l9 ties with k9, and j8 is a little below it.
+  for pull in ["l9", "j8"] {
+    expect session.answer(pull)
+      .contains("Round 1: unsure. {pull} leaves 0.56 for blue (estimate). Red pulls")
+    expect session.review_rows()[0][4] == "-"
+    _ = session.respond("retry")
+  }
+}
+
+test "an unsure verdict names no pull that leaves the same exact sum" {
+  expect first_verdict(knitting.knit(36, :child, 0), "h1") == "unsure. h1 leaves 39/128 for blue."
+}
+
 test "review lists the rounds and names the blunder, with the tutor on or off" {
   var session = session_after([each("show", "tutor"), "f4", "a1", "g4"])
   before = session.game.shape
