@@ -327,7 +327,9 @@ fn Watcher.check_explanation(edit self, reply: [Text]) {
 fn Watcher.verdict(edit self, round: WatchedRound) -> (Text, Stitch?) {
   made = @outcome(round.before, round.pull)
   outcomes = @ranked_outcomes(round.before, :blue)
-  advice: Stitch? = if outcomes[0] == made { none } else { outcomes[0].pull }
+  made_sum = @worth_text(@pattern.pull(round.before, round.pull))
+  first_sum = @worth_text(@pattern.pull(round.before, outcomes[0].pull))
+  advice: Stitch? = if first_sum == made_sum { none } else { outcomes[0].pull }
 
   if made.is_exact and made.sum < 0 and outcomes.any(other => other.is_win(:blue)) {
     return ("blunder", advice)

@@ -1,3 +1,4 @@
+import random
 import ./samples { drawn }
 
 // A scrap of 42 blue stitches in columns a to f, and a red one in column g.
@@ -82,4 +83,18 @@ test "a scrap's worth is derived from each side's best pull" {
   expect derivation_of(large)
     == "Scrap a-f has 42 stitches, and I solve only up to 40. "
       + "Solving overlapping strips of 4 columns puts it at 42.00 for blue (estimate)."
+}
+
+test "a verdict names the first pull just if its sum reads differently" {
+  sample = drawn(large)
+  var pattern = copy sample.pattern, rng = random.new(each(0..8))
+  pattern.blue = Shape.empty()
+  for stitch in rng.sample(sample.shape.stitches(), 30) { pattern.blue.add(stitch) }
+
+  var tutor = Tutor(pattern)
+  options = tutor.options(sample.shape, :blue)
+  for option in options {
+    expect tutor.verdict_text(sample.shape, option.stitch).contains("I'd have pulled")
+      == (worth_text(option.leaves) != worth_text(options[0].leaves))
+  }
 }
