@@ -53,8 +53,8 @@ None.
 - Each of the player's pulls, even one that `finish` makes, gets the first verdict that fits of
   `blunder`, `unsure`, `best` and `loose`. It's printed only for a typed pull with the tutor on, but
   `review` always has it.
-- A verdict names the pull that `hint` would have put first, unless that pull was made or the
-  verdict is `best`.
+- A verdict names the pull that `hint` would have put first, unless the two sums would be printed
+  alike, digits, side and label, even if they differ further down. That doesn't change its word.
 - `retry` takes a round's number in digits, or nothing for the latest round. Anything else after it,
   such as `+1` or `1 2`, is refused like a round that wasn't played. Retries have no limit.
 - The program stays after a win or a loss, and announces the winner once each time that a game ends.

@@ -95,7 +95,7 @@ fits.
 | `loose` | Any other pull. |
 
 With the tutor on, a pull that you type is judged at once. The verdict names the pull that `hint`
-would have put first, unless you made it or yours was `best`.
+would have put first, unless its sum would be printed just like yours.
 
     Round 2: blunder. a1 leaves 2 1/16 for red. I'd have pulled b4, which leaves
     1 5/16 for blue.

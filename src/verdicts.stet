@@ -3,10 +3,12 @@ import ./fabric { Pattern, Shape, Stitch }
 import ./solver { Solver, is_solvable, stays_solvable }
 import ./strategy
 import ./theory { can_force_win }
+import ./wording { worth_text }
 
 pub type Verdict = blunder | unsure | best | loose
 
-// `advice` is the pull that the tutor would have made instead, if it would have made another.
+// `advice` is the pull that the tutor would have made instead, unless the two sums are printed
+// alike.
 pub data Judgment { verdict: Verdict, advice: Stitch? }
 
 // The player could force a win before this pull, and can't after it.
@@ -54,8 +56,6 @@ pub fn judge(edit solver: Solver, shape: Shape, stitch: Stitch) -> Judgment {
     :loose
   }
 
-  Judgment {
-    verdict,
-    advice: if verdict is :best or first.stitch == stitch { none } else { first.stitch },
-  }
+  is_alike = worth_text(first.leaves) == worth_text(made.leaves)
+  Judgment { verdict, advice: if is_alike { none } else { first.stitch } }
 }

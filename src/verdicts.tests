@@ -32,7 +32,8 @@ test "a game that's already lost has best and loose pulls, but no blunders" {
 test "with a large scrap, even the tutor's own certain win is unsure" {
   large = "#x# #x# #x# / # #x# #x# # / " + "# # # # # # / ".repeat(5)
   expect judged(large, "a6") == "unsure"
-  expect judged(large, each("b6", "a7")) == "unsure a6"
+  expect judged(large, "b6") == "unsure"  // It leaves the same sum as a6.
+  expect judged(large, "a7") == "unsure a6"
 }
 
 test "on small fabric, the blunders are just the pulls that turn a win into a loss" (seed: Int) {
