@@ -279,11 +279,18 @@ test "after the game, the other commands work as usual, and don't announce the w
     ("help", "You can type:"),
     ("review", "No pull is known"),
     ("retry 2", "Choose a round from 1 to 1."),
-    ("what", "Type a stitch such as c4, or help."),
+    ("what", "I don't know that command."),
   )
   answer = session.answer(line)
   expect answer.contains(expected) and answer.ends_with(closing_prompt)
   expect not answer.contains("Red wins.")
+}
+
+test "a line that isn't a command is told to pull only while the game is on" {
+  var session = session_after(["finish"])
+  expect session.respond("xyz") == ["I don't know that command.", closing_prompt]
+  _ = session.respond("retry")
+  expect session.respond("xyz") == ["Type a stitch such as c4, or help.", "Your pull?"]
 }
 
 test "any line is answered when no fabric is left" (line: List<u8>) {
