@@ -17,6 +17,10 @@ const blue_has_won = "Red has nothing left to pull. You win!"
 const red_has_won = "You have nothing left to pull. Red wins."
 const lost_warning = "Tutor: This sweater is lost against red's best play, whatever the estimate says. Try another seed."
 
+// The lines that ask for a pull.
+const pull_prompt = "Your pull?"
+const pull_reminder = "Type a stitch such as c4, or help."
+
 const no_rounds = "No round has been played."
 
 pub type Session {
@@ -150,7 +154,7 @@ pub fn Session.respond(edit self, line: [u8]) -> List<Text> {
     some(:tutor) => @toggle_tutor()
     some(:help) => @output.push(commands.help)
     some(:quit) => @has_quit = true
-    none => @say("Type a stitch such as c4, or help.")
+    none => @say(pull_reminder)
   }
 
   if not was_game_over { @announce_any_winner() }
@@ -170,7 +174,7 @@ fn Session.end_reply(edit self) -> List<Text> {
   if @has_quit {
     @say("You put the sweater down.")
   } else {
-    @say(if @is_game_over() { "Type review, retry or quit." } else { "Your pull?" })
+    @say(if @is_game_over() { "Type review, retry or quit." } else { pull_prompt })
   }
 
   replace(edit @output, []).map(line => wording.printable(line))
@@ -415,6 +419,7 @@ fn Session.say(edit self, prose: Str) {
   proved require if prose == declaration { @game.has_declared_win }
   proved require if prose == blue_has_won { @game.winner() == :blue }
   proved require if prose == red_has_won { @game.winner() == :red }
+  proved require if prose == pull_prompt or prose == pull_reminder { not @is_game_over() }
   proved require if prose == lost_warning {
     not theory.can_force_win(@sweater.pattern, @sweater.shape, :blue)
   }
