@@ -59,6 +59,7 @@ None.
   such as `+1` or `1 2`, is refused like a round that wasn't played. Retries have no limit.
 - The program stays after a win or a loss, and announces the winner once each time that a game ends.
   `hint`, `finish` and a pull of any stitch, even a red or missing one, then get "The game is over."
+  A line that isn't a command gets "I don't know that command."
 - The tutor gives a pull's cost as "unknown" in a scrap that's too large to solve.
 - A cable is drawn only while it still ties two columns together.
 - A line that isn't a command or a legal pull costs no turn. Case and extra spaces don't matter, and

@@ -154,6 +154,7 @@ pub fn Session.respond(edit self, line: [u8]) -> List<Text> {
     some(:tutor) => @toggle_tutor()
     some(:help) => @output.push(commands.help)
     some(:quit) => @has_quit = true
+    none if was_game_over => @say("I don't know that command.")
     none => @say(pull_reminder)
   }
 
