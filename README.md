@@ -131,6 +131,7 @@ These hold for every pattern of colors and cables, and every line of play. A scr
 - `retry` keeps just the earlier rounds. It's then your turn, the fabric is what those rounds left of
   the same sweater, red's declaration stands as it did after them, and the tutor stays on or off. A
   `retry` of a round that wasn't played leaves the game as it is.
+- "Your pull?" and "Type a stitch such as c4, or help." are never said once the game is over.
 - Once the sweater is knitted, nothing that you type can make the program panic or overflow, and
   every reply comes to an end.
 
@@ -153,6 +154,9 @@ These hold for every pattern of colors and cables, and every line of play. A scr
   off, and never before. The lines that announce a winner are said only of the side that has won.
 
 ### The tutor
+- `hint` and `finish` choose a certain loss only if all your pulls are certain losses.
+- Its warning that a sweater is lost is given only if you can't force a win on that sweater, however
+  large it is.
 - It says "Red went easy" only if another pull in that round would have left red a better exact sum.
 - When it explains the pull that it ranks first, it says that a side "can force a win" just when that
   pull leaves only small scraps, and that side can.
@@ -166,8 +170,8 @@ These hold for every pattern of colors and cables, and every line of play. A scr
 ### Where the proofs stop
 - The proofs cover what the tutor works out, and the words that are quoted above. That it all reaches
   the screen rightly is only tested. That includes the printed verdict, the round in a review's last
-  sentence, each worth's digits and side, that `hint` is about the sweater as it now stands, and that
-  no other line promises a win.
+  sentence, each worth's digits and side, the name of the pull that `hint` chose, and that no other
+  line promises a win.
 - Running out of memory or stack isn't ruled out, though the solver is under 300 calls deep. A
   line of input is held whole, however long it is, and solved scraps are remembered across retries.
 - Knitting isn't proved to end. Its arithmetic, and that the side that's ahead has a stitch to dye,
@@ -182,6 +186,9 @@ These hold for every pattern of colors and cables, and every line of play. A scr
   count in `try`, the worths and labels in the tables and in `try` and `why`, whom the tutor says can
   force a win, the declaration and the ending. An exact worth reads back from its digits. The rest of
   the wording and the cost of a pull are tested by examples.
+- That no worth is split across lines. The watcher checks where sentences break, and generated
+  worths are wrapped at every column.
+- That the opening warns of a lost sweater whenever its rule says to, and that nothing repeats it.
 - Whether a pull is `best` or `loose`, which pull a verdict names, and that a winner is announced
   just once. The watcher works out every verdict and review by itself, and compares the words.
 - Which of several equal pulls a gentle red makes, the pulls and sums that the tutor then names, that
@@ -194,8 +201,8 @@ These hold for every pattern of colors and cables, and every line of play. A scr
   asked for, and a seed repeats it. Six seeds are pinned for every size and edge. `--gentle` knits
   the same sweater.
 - How close the estimates come on average, on fabric that's small enough to solve. Nothing limits
-  the error on a large scrap, which can be over two moves.
+  the error on a large scrap, which has been nearly five moves.
 - That a computer with no certain win ranks the best sum first when some are estimates, and how it
-  breaks ties.
+  breaks ties. The same goes for the rest of the order in which `hint` lists your pulls.
 
 Speed is measured by hand. A whole game on the largest sweater takes a second or two of computing.
