@@ -111,9 +111,9 @@ proof fn a_winning_pull_can_wait(pattern: Pattern, shape: Shape, blue: Stitch, r
   if not after_blue.has(red) {
     fabric.a_missing_stitch_takes_nothing(pattern, after_blue, red)
   } else if not after_red.has(blue) {
+    // Red's pull leaves just what both would have left, where blue wins.
     fabric.a_missing_stitch_takes_nothing(pattern, after_red, blue)
   } else {
-    prove can_force_win(pattern, after_both, :blue)
     prove every next: Stitch {
       if pattern.can_pull(after_both, :red, next) {
         can_force_win(pattern, pattern.pull(after_both, next), :blue)
