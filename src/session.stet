@@ -9,7 +9,7 @@ import ./solver
 import ./strategy { Option }
 import ./theory
 import ./tutor { Tutor }
-import ./wording { estimate_ending }
+import ./wording
 
 // The lines that promise or announce a result.
 const declaration = "Red declares: my win is certain."
@@ -201,7 +201,7 @@ fn Session.preview(edit self, stitch: Stitch) {
   claim identical(@game, old @game)
   claim before Session.say(_, prose) {
     if old @game.shape.has(stitch) {
-      prose.ends_with(estimate_ending) != solver.is_solvable(
+      prose.ends_with("\u{a0}(estimate).") != solver.is_solvable(
         old @sweater.pattern,
         (old @sweater.pattern).pull(old @game.shape, stitch),
       )
@@ -221,7 +221,7 @@ fn Session.explain_scrap(edit self, column: Column) {
   claim before Session.say(_, prose) {
     if fabric.has_column((old @game.shape).columns(), column) {
       scrap = (old @sweater.pattern).scrap_at(old @game.shape, column)
-      prose.ends_with(estimate_ending) != solver.is_solvable(old @sweater.pattern, scrap)
+      prose.ends_with("\u{a0}(estimate).") != solver.is_solvable(old @sweater.pattern, scrap)
     }
   }
 

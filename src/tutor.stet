@@ -7,7 +7,7 @@ import ./solver { Appraisal, Solver }
 import ./strategy { Option }
 import ./theory { can_force_win }
 import ./verdicts
-import ./wording { estimate_ending, estimate_label, worth_text }
+import ./wording { worth_text }
 import ./worth
 
 // How many of the best pulls are compared.
@@ -48,7 +48,7 @@ pub fn Tutor.knows_blue_is_lost(edit self, shape: Shape) -> Bool {
 }
 
 pub fn Tutor.sum_text(edit self, shape: Shape) -> Text {
-  claim solver.is_solvable(@solver.pattern, shape) != result.ends_with(estimate_label)
+  claim solver.is_solvable(@solver.pattern, shape) != result.ends_with("\u{a0}(estimate)")
 
   worth_text(@solver.appraise(shape))
 }
@@ -56,7 +56,7 @@ pub fn Tutor.sum_text(edit self, shape: Shape) -> Text {
 // Explains how a scrap gets its worth.
 pub fn Tutor.derivation(edit self, scrap: Shape) -> Text {
   proved require not scrap.is_empty()
-  claim solver.is_solvable(@solver.pattern, scrap) != result.ends_with(estimate_ending)
+  claim solver.is_solvable(@solver.pattern, scrap) != result.ends_with("\u{a0}(estimate).")
   claim result.starts_with("Scrap")
 
   opening = "Scrap {names.of_scrap(scrap)} has {scrap.size().with_noun("stitch", "stitches")}"
@@ -199,7 +199,7 @@ pub data Review { lines: List<Text>, blunder: Int? }
 spec fn reviews_rightly(row: [Text], pattern: Pattern, round: Round) -> Bool {
   [_, _, verdict, leaves, _, _] = row else return false
   verdicts.blames_rightly(verdict == "blunder", pattern, round.before, round.pull)
-    and leaves.ends_with(estimate_label)
+    and leaves.ends_with("\u{a0}(estimate)")
       != solver.is_solvable(pattern, pattern.pull(round.before, round.pull))
 }
 
@@ -244,7 +244,7 @@ fn name_or_dash(stitch: Stitch?) -> Text { names.of_stitch(stitch else return "-
 
 fn Tutor.sum_left_by(edit self, shape: Shape, stitch: Stitch) -> Text {
   claim solver.is_solvable(@solver.pattern, @solver.pattern.pull(shape, stitch))
-    != result.ends_with(estimate_label)
+    != result.ends_with("\u{a0}(estimate)")
 
   @sum_text(@solver.pattern.pull(shape, stitch))
 }

@@ -8,15 +8,12 @@ const line_width = 78.0
 // Joins the words of a worth, until `printable` turns it into an ordinary space.
 const no_break_space = "\u{a0}"
 
-pub const estimate_label = no_break_space + "(estimate)"
-
-// How a sentence ends if its last words are an estimate.
-pub const estimate_ending = estimate_label + "."
+const estimate_label = no_break_space + "(estimate)"
 
 // Says how many spare moves something is worth, and whose they are. Every worth that the tutor
 // prints goes through here, so an estimate can't pass for exact, and `wrap` can't split a worth.
 pub fn worth_text(appraisal: Appraisal) -> Text {
-  claim appraisal.is_exact != result.ends_with(estimate_label)
+  claim appraisal.is_exact != result.ends_with("\u{a0}(estimate)")
 
   side = match appraisal.worth.sign() {
     1 => " for blue"
