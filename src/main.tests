@@ -11,6 +11,12 @@ test "the game ends quietly with quit, or with the end of the input" with scenar
   })
 }
 
+test "a last line with no newline is read like any other" with scenarios {
+  with_tool(() => {
+    expect run_command(short_game, input: "f4") == run_command(short_game, input: "f4\nquit\n")
+  })
+}
+
 test "the first line has the options that knit a random sweater again" with scenarios {
   with_tool(() => {
     first = run_command("--size baby").stdout
@@ -78,6 +84,14 @@ test "there are no colors if NO_COLOR is set, or in a pipe" with scenarios {
     variables = each("TERM=xterm", "TERM=xterm-256color COLORTERM=truecolor")
     expect not through_pipe(variables).contains("\u{1b}")
     expect on_terminal("NO_COLOR=1 {variables}") == through_pipe(variables)
+  })
+}
+
+test "a dumb terminal gets no colors, and an empty NO_COLOR doesn't turn them off" with scenarios {
+  with_tool(() => {
+    expect on_terminal("TERM=dumb") == through_pipe("")
+    colored = on_terminal("TERM=xterm NO_COLOR=")
+    expect colored.contains("\u{1b}[94m#") and colored == on_terminal("TERM=xterm")
   })
 }
 

@@ -471,3 +471,48 @@ test "red still ranks a certain loss by its sum" {
   expect rows.map(row => row.trim().cut(' ').0) == ["f3", "j5", "j6"]
   expect rows[0].ends_with(" 597/2048 for blue")
 }
+
+test "an easy pull that makes red's win certain is explained, and then declared" {
+  var session = gentle_session_after(["f4"])
+  expect session.answer("a1").contains(
+    "Red pulls e4. Tutor: Red went easy. e4 leaves 2 for red. "
+      + "Its best was f3, which leaves 2 1/32 for red. Red declares: my win is certain."
+  )
+}
+
+test "hint gives each pull's cost in its own scrap, and the sum of all that it leaves" {
+  var session = session_after(["a1", "f1", "b1"])
+  expect session.respond("hint").last_items(5).join("\n") == """
+      Pull  Scrap  Costs blue  Leaves a sum of
+      d2    c-d    1/2         3 for red
+      g2    g-h    1           3 1/2 for red
+      d1    c-d    1 1/2       4 for red
+    Your pull?
+    """
+}
+
+test "an estimate of exactly 0 has no side" {
+  var session = session_near_a_loss()
+  expect session.respond("c4").filter(line => line.contains("unknown")) == [
+    "  e7    a-l    unknown    0.01 for red (estimate)",
+    "  e6    a-l    unknown    0.00 (estimate)",
+    "  f6    a-l    unknown    0.06 for blue (estimate)",
+  ]
+}
+
+test "why derives a scrap's worth, whatever follows the hyphen in its name" {
+  var session = session_after([])
+  expect session.respond(each("why c", "why c-zzz")).join("\n") == """
+    Tutor: Scrap a-h has 28 stitches. Blue's best pull, f4, leaves
+    1 11/32 for blue. Red's best pull, f3, leaves 1 3/8 for blue. The scrap is
+    worth the simplest number between those: 1 23/64 for blue.
+    Your pull?
+    """
+}
+
+test "a command with a missing, wrong or extra word gets a reminder, and costs no turn" {
+  var session = session_after([])
+  line = each("try", "why", "pull", "try z9", "why 3", "a11", "hint me")
+  expect session.respond(line) == ["Type a stitch such as c4, or help.", "Your pull?"]
+  expect session.game.shape == session.sweater.shape and session.game.turn == :blue
+}
