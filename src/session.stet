@@ -279,12 +279,7 @@ fn Session.retry(edit self, choice: RoundChoice) {
   claim @is_tutor_on == old @is_tutor_on and @sweater == old @sweater
 
   if @game.rounds.is_empty() { return @say(no_rounds) }
-  number = @chosen_round(choice) else {
-    refusal = "Choose a round from 1 to {@game.rounds.size}."
-    prove refusal[0] == 'C'  // It doesn't begin with "Tutor", so `say` asks for no better pull.
-    return @say(refusal)
-  }
-
+  number = @chosen_round(choice) else return @say("Choose a round from 1 to {@game.rounds.size}.")
   @game = @game.before_round(number)
   @say("Back to round {number}.")
   @show(@game.shape)
@@ -292,15 +287,11 @@ fn Session.retry(edit self, choice: RoundChoice) {
 
 fn Session.refuse(edit self, stitch: Stitch, reason: game.Refusal) {
   name = names.of_stitch(stitch)
-  refusal: Text = match reason {
+  @say(match reason {
     :missing => "There's no stitch at {name}."
     :wrong_color => "{name} is red, and you may pull only blue stitches."
     :out_of_turn => "It isn't your turn."
-  }
-
-  // It doesn't begin with "Tutor", so `say` asks for no better pull.
-  prove refusal[0] != 'T' or refusal[1] != 'u'
-  @say(refusal)
+  })
 }
 
 // Makes the player's pull, and then the computer's if it has one.
@@ -323,7 +314,7 @@ fn Session.play_round(edit self, stitch: Stitch, is_explained: Bool) {
 
   start = @game.shape
   @game.pull(stitch)
-  @narrate("You pull", stitch, start)
+  @say("You pull {@story_of(stitch, start)}")
   if is_explained {
     @say("Round {@game.rounds.size}: {@tutor.verdict_text(start, stitch)}")
   }
@@ -331,7 +322,7 @@ fn Session.play_round(edit self, stitch: Stitch, is_explained: Bool) {
   before_reply = @game.shape
   had_declared_win = @game.has_declared_win
   reply = @game.reply() else return
-  @narrate("Red pulls", reply.made.stitch, before_reply)
+  @say("Red pulls {@story_of(reply.made.stitch, before_reply)}")
   if is_explained { @explain_reply(before_reply, reply) }
   if @game.has_declared_win and not had_declared_win { @say(declaration) }
 }
@@ -342,10 +333,17 @@ fn Session.explain_reply(edit self, shape: Shape, reply: Reply) {
   proved require if reply.is_easy() { @game.red_had_a_better_pull() }
 
   if reply.is_easy() {
-    @say("Tutor: {tutor.easy_pull_text(reply.made, reply.options[0])}")
+    @admit_going_easy(reply.made, reply.options[0])
   } else {
     @explain(shape, :red, reply.options)
   }
+}
+
+// These words are written nowhere else, so whichever code has them said has to prove them true.
+fn Session.admit_going_easy(edit self, made: Option, best: Option) {
+  proved require @game.red_had_a_better_pull()
+
+  @say("Tutor: Red went easy. {tutor.comparison(made, best)}")
 }
 
 fn Session.explain(edit self, shape: Shape, player: Color, options: [Option]) {
@@ -377,13 +375,12 @@ fn Session.explain(edit self, shape: Shape, player: Color, options: [Option]) {
   @output += @tutor.option_table(shape, player, options)
 }
 
-// Tells what the latest pull did to the fabric that was there before it.
-fn Session.narrate(edit self, action: Str, stitch: Stitch, before: Shape) {
-  proved require action == "You pull" or action == "Red pulls"
+// Names the latest pull, and tells what it did to the fabric that was there before it.
+fn Session.story_of(self, stitch: Stitch, before: Shape) -> Text {
   proved require before.has(stitch)
 
   proof fabric.a_stitch_is_in_a_column(before, stitch)
-  var story = "{action} {names.of_stitch(stitch)}"
+  var story = names.of_stitch(stitch)
   others = before.without(@game.shape).stitches().filter(each => each != stitch)
   if not others.is_empty() {
     story += ", which unravels {names.listed(others.map(each => names.of_stitch(each)))}"
@@ -397,7 +394,7 @@ fn Session.narrate(edit self, action: Str, stitch: Stitch, before: Shape) {
     story += " Scrap {names.of_scrap(scrap)} falls into {piece_names}."
   }
 
-  @say(story)
+  story
 }
 
 // Draws the sweater, and marks what has unraveled since it was `before`.
@@ -424,8 +421,6 @@ fn Session.say(edit self, prose: Str) {
   proved require if prose == lost_warning {
     not theory.can_force_win(@sweater.pattern, @sweater.shape, :blue)
   }
-
-  proved require if prose.starts_with("Tutor: Red went easy") { @game.red_had_a_better_pull() }
 
   @output += wording.wrap(prose)
 }

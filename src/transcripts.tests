@@ -383,6 +383,10 @@ fn Watcher.enter(edit self, edit session: Session, line: Str) -> List<Text> {
   @check_ending(reply, was_game_over)
   check_wrapping(reply)
   expect not reply.any(each => each.starts_with(lost_warning))
+  if reply.any(each => each.contains("easy")) {
+    expect @is_tutor_on and reply.any(each => each.starts_with("Red pulls"))
+  }
+
   expect session.is_game_over() == @is_game_over() and not session.has_quit
   if @has_declared_win { expect not reply.any(each => each.contains("You win")) }
   reply

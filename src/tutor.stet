@@ -57,7 +57,6 @@ pub fn Tutor.sum_text(edit self, shape: Shape) -> Text {
 pub fn Tutor.derivation(edit self, scrap: Shape) -> Text {
   proved require not scrap.is_empty()
   claim solver.is_solvable(@solver.pattern, scrap) != result.ends_with("\u{a0}(estimate).")
-  claim result.starts_with("Scrap")
 
   opening = "Scrap {names.of_scrap(scrap)} has {scrap.size().with_noun("stitch", "stitches")}"
   if not solver.is_small(scrap) {
@@ -129,7 +128,6 @@ pub spec fn promises_rightly(prose: Str, player: Color, option: Option) -> Bool 
 pub fn reasoning(player: Color, options: [Option]) -> Text {
   require not options.is_empty()
   claim promises_rightly(result, player, options[0])
-  claim not result.starts_with("Red went easy")
 
   best = options[0]
   name = names.of_stitch(best.stitch)
@@ -174,9 +172,9 @@ fn outlook(player: Color, option: Option) -> Text {
   "{reason} {winner} can force a win."
 }
 
-// Compares the pull with which red went easy with the one that it ranked first.
-pub fn easy_pull_text(made: Option, best: Option) -> Text {
-  "Red went easy. {names.of_stitch(made.stitch)} leaves {worth_text(made.leaves)}. "
+// Compares the pull that red made with the one that it ranked first.
+pub fn comparison(made: Option, best: Option) -> Text {
+  "{names.of_stitch(made.stitch)} leaves {worth_text(made.leaves)}. "
     + "Its best was {names.of_stitch(best.stitch)}, which leaves {worth_text(best.leaves)}."
 }
 
