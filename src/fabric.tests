@@ -1,8 +1,8 @@
-import ./samples { drawn, random_sample }
+import ./samples { drawn, random_sweater }
 
 fn pulled(drawing: Str, row: Row, column: Column) -> Shape {
-  sample = drawn(drawing)
-  sample.pattern.pull(sample.shape, Stitch { row, column })
+  sweater = drawn(drawing)
+  sweater.pattern.pull(sweater.shape, Stitch { row, column })
 }
 
 test "a pull unravels the column below it" {
@@ -42,21 +42,21 @@ fn unravel(pattern: Pattern, edit left: Set<Stitch>, row: Int, column: Int) {
 }
 
 test "a pull matches a model that follows each thread" (seed: Int, stitch: Stitch) {
-  sample = random_sample(seed, max_columns, max_rows)
-  var left = Set.of(sample.shape.stitches())
-  unravel(sample.pattern, edit left, stitch.row, stitch.column)
-  expect Set.of(sample.pattern.pull(sample.shape, stitch).stitches()) == left
+  sweater = random_sweater(seed, max_columns, max_rows)
+  var left = Set.of(sweater.shape.stitches())
+  unravel(sweater.pattern, edit left, stitch.row, stitch.column)
+  expect Set.of(sweater.pattern.pull(sweater.shape, stitch).stitches()) == left
 }
 
 test "a player is offered only their own stitches" {
-  sample = drawn("# o / o .")
-  expect sample.pattern.pulls(sample.shape, :red)
+  sweater = drawn("# o / o .")
+  expect sweater.pattern.pulls(sweater.shape, :red)
     == [Stitch { row: 0, column: 1 }, Stitch { row: 1, column: 0 }]
 }
 
 fn scrap_columns(drawing: Str) -> List<Columns> {
-  sample = drawn(drawing)
-  sample.pattern.scraps(sample.shape).map(scrap => scrap.columns())
+  sweater = drawn(drawing)
+  sweater.pattern.scraps(sweater.shape).map(scrap => scrap.columns())
 }
 
 test "cables tie columns into scraps" {
@@ -72,29 +72,29 @@ test "a cable holds only while a stitch hangs from it" {
 }
 
 test "scraps share out the stitches, and a pull stays in its scrap" (seed: Int) {
-  sample = random_sample(seed, max_columns, max_rows)
-  scraps = sample.pattern.scraps(sample.shape)
-  for stitch in sample.shape.stitches() {
+  sweater = random_sweater(seed, max_columns, max_rows)
+  scraps = sweater.pattern.scraps(sweater.shape)
+  for stitch in sweater.shape.stitches() {
     expect scraps.count(scrap => scrap.has(stitch)) == 1
-    left = sample.pattern.pull(sample.shape, stitch)
+    left = sweater.pattern.pull(sweater.shape, stitch)
     for scrap in scraps {
       if not scrap.has(stitch) { expect left.within(scrap.columns()) == scrap }
     }
   }
 
-  expect scraps.sum(scrap => scrap.size()) == sample.shape.size()
+  expect scraps.sum(scrap => scrap.size()) == sweater.shape.size()
 }
 
 test "no scrap could be split further" (seed: Int) {
-  sample = random_sample(seed, max_columns, max_rows)
-  for scrap in sample.pattern.scraps(sample.shape) {
+  sweater = random_sweater(seed, max_columns, max_rows)
+  for scrap in sweater.pattern.scraps(sweater.shape) {
     // Whichever column we cut after, some pull reaches across the cut.
     first = scrap.columns().trailing_zeros()
     for cut in first + 1..first + scrap.columns().count_ones() {
       left = (u16(1) << cut) - 1
       expect scrap.stitches().any(stitch => {
         far_side = if stitch.column < cut { ~left } else { left }
-        sample.pattern.pull(scrap, stitch).within(far_side) != scrap.within(far_side)
+        sweater.pattern.pull(scrap, stitch).within(far_side) != scrap.within(far_side)
       })
     }
   }

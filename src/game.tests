@@ -1,11 +1,11 @@
 import random
 import ./knitting
 import ./names
-import ./samples { Referee, drawn, random_sample }
+import ./samples { Referee, drawn, random_sweater }
 
 fn game_on(drawing: Str, is_gentle: Bool = false) -> Game {
-  sample = drawn(drawing)
-  Game(sample.pattern, sample.shape, is_gentle)
+  sweater = drawn(drawing)
+  Game(sweater.pattern, sweater.shape, is_gentle)
 }
 
 fn top(column: Int) -> Stitch { Stitch { row: 0, column } }
@@ -111,9 +111,9 @@ fn check_every_line(edit seen: Set<(Shape, Bool, Int)>, game: Game) {
 }
 
 test "no line of play beats a declared win" (seed: Int, is_gentle: Bool) {
-  sample = random_sample(seed, 4, 4)
+  sweater = random_sweater(seed, 4, 4)
   var seen = Set<(Shape, Bool, Int)>()
-  check_every_line(edit seen, Game(sample.pattern, sample.shape, is_gentle))
+  check_every_line(edit seen, Game(sweater.pattern, sweater.shape, is_gentle))
 }
 
 test "on a full sweater, a declared win stays certain to the end" {

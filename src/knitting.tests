@@ -30,15 +30,10 @@ test "blue starts with the edge that was asked for, and 1/4 to 3/4 of a move mor
   expect (4 * edge + 1) * whole_move <= 4 * appraisal.worth <= (4 * edge + 3) * whole_move
 }
 
-fn sweater_drawn(drawing: Str) -> Sweater {
-  sample = drawn(drawing)
-  Sweater { pattern: sample.pattern, shape: sample.shape }
-}
-
 // A change to these means that the seeds which players have shared no longer work. test/seeds.sh
 // pins many more, but can't show what changed.
 test "a known seed knits a known child's sweater" {
-  expect knit(5, :child, 2) == sweater_drawn("""
+  expect knit(5, :child, 2) == drawn("""
     #xo ox# #xo ox# #xo #x# /
     # ox# #xo #x# oxo #xo # /
     o o o # # o o # o # # o /
@@ -50,7 +45,7 @@ test "a known seed knits a known child's sweater" {
 }
 
 test "a known seed knits a known adult's sweater" {
-  expect knit(8, :adult, 0) == sweater_drawn("""
+  expect knit(8, :adult, 0) == drawn("""
     ox# #xo o oxo # # ox# o #x# ox# /
     # # # oxo o #xo ox# o #xo # # # /
     o oxo o #x# # #x# # oxo o #xo # /

@@ -1,9 +1,6 @@
 import ./samples { drawn }
 
-fn sweater() -> Sweater {
-  sample = drawn("#xo #xo / o #xo # / . # o .")
-  Sweater { pattern: sample.pattern, shape: sample.shape }
-}
+fn sweater() -> Sweater { drawn("#xo #xo / o #xo # / . # o .") }
 
 test "a whole sweater shows its cables, and is one scrap" {
   whole = sweater().shape

@@ -3,7 +3,7 @@
 import random
 import ./knitting { Sweater }
 import ./names
-import ./samples { random_sample }
+import ./samples { random_sweater }
 import ./session { Session }
 
 // Reads the names of the player's pulls from a reply.
@@ -57,12 +57,7 @@ fn check_retries(seed: Int, sweater: Sweater, is_gentle: Bool) {
 }
 
 test "on small fabric, a retried game answers as a fresh one does" (seed: Int) {
-  sample = random_sample(seed, 5, 4)
-  check_retries(
-    seed,
-    Sweater { pattern: sample.pattern, shape: sample.shape },
-    is_gentle: each(false, true),
-  )
+  check_retries(seed, random_sweater(seed, 5, 4), is_gentle: each(false, true))
 }
 
 test "on a sweater that starts too large to solve, a retried game answers as a fresh one does" {

@@ -1,12 +1,11 @@
 // Builds fabric for tests, from drawings or from generated values.
 import random
 import ./fabric { Color, Pattern, Shape, Stitch }
-
-pub data Sample { pattern: Pattern, shape: Shape }
+import ./knitting { Sweater }
 
 // Reads rows such as "#xo . #", with a slash between them. # is blue, o is red, a period is no
 // stitch, and an x between two stitches is a cable.
-pub fn drawn(drawing: Str) -> Sample {
+pub fn drawn(drawing: Str) -> Sweater {
   var blue = Shape.empty(), cables = Shape.empty(), shape = Shape.empty()
   for row, line in drawing.split('/').list() {
     for at, symbol in line.trim().bytes {
@@ -17,11 +16,17 @@ pub fn drawn(drawing: Str) -> Sample {
     }
   }
 
-  Sample { pattern: Pattern { blue, cables }, shape }
+  Sweater { pattern: Pattern { blue, cables }, shape }
+}
+
+// Draws a scrap of 42 blue stitches in columns a to f, which is just too large to solve, and any
+// other stitches beside its top row.
+pub fn large_blue_scrap(beside: Str = "") -> Text {
+  "#x# #x# #x# {beside} / # #x# #x# # / " + "# # # # # # / ".repeat(5)
 }
 
 // Makes columns of uneven lengths, with random colors and cables, anywhere across the grid.
-pub fn random_sample(seed: Int, columns: Int, rows: Int) -> Sample {
+pub fn random_sweater(seed: Int, columns: Int, rows: Int) -> Sweater {
   var rng = random.new(seed)
   var blue = Shape.empty(), cables = Shape.empty(), shape = Shape.empty()
   left = rng.between(0, fabric.max_columns - columns)
@@ -34,7 +39,7 @@ pub fn random_sample(seed: Int, columns: Int, rows: Int) -> Sample {
     }
   }
 
-  Sample { pattern: Pattern { blue, cables }, shape }
+  Sweater { pattern: Pattern { blue, cables }, shape }
 }
 
 // Decides who wins by trying every line of play. It knows nothing of scraps or worths.

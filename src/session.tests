@@ -1,12 +1,9 @@
-import ./samples { drawn }
+import ./samples { drawn, large_blue_scrap }
 import ./verdicts
 
 const closing_prompt = "Type review, retry or quit."
 
-fn session_on(drawing: Str) -> Session {
-  sample = drawn(drawing)
-  Session(Sweater { pattern: sample.pattern, shape: sample.shape }, false)
-}
+fn session_on(drawing: Str) -> Session { Session(drawn(drawing), false) }
 
 test "a refused line says why, and changes nothing" {
   var session = session_on("# o # o")
@@ -51,7 +48,7 @@ test "red declares nothing on an estimate, however far ahead it looks" {
 }
 
 test "try labels its sum an estimate just when it would leave a scrap of over 40 stitches" {
-  var session = session_on("#x# #x# #x# / # #x# #x# # / " + "# # # # # # / ".repeat(5))
+  var session = session_on(large_blue_scrap())
   expect session.respond("try a7")
     .has("Pulling a7 would take 1 stitch, and leave a sum of 41.00 for blue (estimate).")
   expect session.respond("try a6")
@@ -407,10 +404,9 @@ test "red doesn't go easy while a scrap is too large to solve" {
 
 test "a scrap of 41 stitches stops red from going easy, though any pull in it leaves an exact sum" {
   // All of red's stitches are in a scrap of 44, so it has 41 at red's second turn, or 40 after a5.
-  sample =
+  sweater =
     drawn("#x# #x# #x# / # #x# #x# # / " + "# # # # # # / ".repeat(4) + "# # # o o o / . . . . o o")
-  var session =
-    Session(Sweater { pattern: sample.pattern, shape: sample.shape }, false, is_gentle: true)
+  var session = Session(sweater, false, is_gentle: true)
   expect session.respond("a7").has("Red pulls e8.")
   (pull, is_easy) = each(("a6", false), ("a5", true))
   expect session.answer(pull).contains("Red went easy") == is_easy

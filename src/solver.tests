@@ -1,11 +1,12 @@
 import ./fabric { Stitch }
-import ./samples { Referee, Sample, drawn, random_sample }
+import ./knitting { Sweater }
+import ./samples { Referee, drawn, random_sweater }
 import ./worth { whole_move }
 
 fn eighths_in(drawing: Str) -> Int {
-  sample = drawn(drawing)
-  var solver = Solver(sample.pattern)
-  found = solver.solve(sample.shape) * 8
+  sweater = drawn(drawing)
+  var solver = Solver(sweater.pattern)
+  found = solver.solve(sweater.shape) * 8
   expect found % whole_move == 0
   found / whole_move
 }
@@ -28,8 +29,8 @@ test "a cable changes a worth" {
 
 // Adds a loose column that's worth exactly `target`, by Berlekamp's rule: a stitch is a whole move
 // until the color first changes, and from there on each is half of the one above.
-fn with_stalk(sample: Sample, column: Int, target: Worth) -> Sample {
-  var grown = sample, sum = 0, step = whole_move, has_turned = false, row = 0
+fn with_stalk(sweater: Sweater, column: Int, target: Worth) -> Sweater {
+  var grown = sweater, sum = 0, step = whole_move, has_turned = false, row = 0
   while sum != target {
     is_blue = sum < target
     if is_blue != (target > 0) { has_turned = true }
@@ -44,51 +45,51 @@ fn with_stalk(sample: Sample, column: Int, target: Worth) -> Sample {
 }
 
 test "fabric and the opposite of its worth cancel out, so whoever starts loses" (seed: Int) {
-  sample = random_sample(seed, 3, 3)
-  var solver = Solver(sample.pattern)
-  far_column = if sample.shape.columns() < 256 { 15 } else { 0 }
-  balanced = with_stalk(sample, far_column, -solver.solve(sample.shape))
+  sweater = random_sweater(seed, 3, 3)
+  var solver = Solver(sweater.pattern)
+  far_column = if sweater.shape.columns() < 256 { 15 } else { 0 }
+  balanced = with_stalk(sweater, far_column, -solver.solve(sweater.shape))
   var referee = Referee(balanced.pattern)
   expect not referee.mover_wins(balanced.shape, :blue)
   expect not referee.mover_wins(balanced.shape, :red)
 }
 
 test "a worth's sign says who wins" (seed: Int) {
-  sample = random_sample(seed, 5, 4)
-  var solver = Solver(sample.pattern), referee = Referee(sample.pattern)
-  found = solver.solve(sample.shape)
-  expect referee.mover_wins(sample.shape, :blue) == (found > 0)
-  expect referee.mover_wins(sample.shape, :red) == (found < 0)
+  sweater = random_sweater(seed, 5, 4)
+  var solver = Solver(sweater.pattern), referee = Referee(sweater.pattern)
+  found = solver.solve(sweater.shape)
+  expect referee.mover_wins(sweater.shape, :blue) == (found > 0)
+  expect referee.mover_wins(sweater.shape, :red) == (found < 0)
 }
 
 test "a scrap of 40 stitches is solved, and one of 41 is estimated" {
   forty = "#xo #xo # / o #xo #xo / " + "# o o # o / ".repeat(6)
   for (drawing, is_exact) in [(forty, true), (forty + "#", false)] {
-    sample = drawn(drawing)
-    var solver = Solver(sample.pattern)
-    expect sample.pattern.scraps(sample.shape).size == 1
-    expect solver.appraise(sample.shape).is_exact == is_exact
+    sweater = drawn(drawing)
+    var solver = Solver(sweater.pattern)
+    expect sweater.pattern.scraps(sweater.shape).size == 1
+    expect solver.appraise(sweater.shape).is_exact == is_exact
   }
 }
 
 test "any number of small scraps add up to an exact total" {
-  sample = drawn("# # # # # # o o / ".repeat(10))
-  var solver = Solver(sample.pattern)
-  expect solver.appraise(sample.shape) == Appraisal { worth: 40 * whole_move, is_exact: true }
+  sweater = drawn("# # # # # # o o / ".repeat(10))
+  var solver = Solver(sweater.pattern)
+  expect solver.appraise(sweater.shape) == Appraisal { worth: 40 * whole_move, is_exact: true }
 }
 
 test "one large scrap makes the total an estimate" {
-  sample = drawn("o #x# #x# # o / . # #x# #x# / " + ". # # # # # / ".repeat(8))
-  var solver = Solver(sample.pattern)
-  expect solver.appraise(sample.shape) == Appraisal { worth: 48 * whole_move, is_exact: false }
+  sweater = drawn("o #x# #x# # o / . # #x# #x# / " + ". # # # # # / ".repeat(8))
+  var solver = Solver(sweater.pattern)
+  expect solver.appraise(sweater.shape) == Appraisal { worth: 48 * whole_move, is_exact: false }
 }
 
 test "estimates are close to the truth on average" {
   var error = 0
   for seed in 0..40 {
-    sample = random_sample(seed, 7, 5)
-    var solver = Solver(sample.pattern)
-    error += (solver.estimate(sample.shape) - solver.solve(sample.shape)).abs()
+    sweater = random_sweater(seed, 7, 5)
+    var solver = Solver(sweater.pattern)
+    error += (solver.estimate(sweater.shape) - solver.solve(sweater.shape)).abs()
   }
 
   expect error / 40 < whole_move / 10

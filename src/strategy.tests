@@ -1,9 +1,9 @@
-import ./samples { Referee, drawn, random_sample }
+import ./samples { Referee, drawn, random_sweater }
 
 fn options_in(drawing: Str, player: Color) -> List<Option> {
-  sample = drawn(drawing)
-  var judge = Solver(sample.pattern)
-  ranked_options(edit judge, sample.shape, player)
+  sweater = drawn(drawing)
+  var judge = Solver(sweater.pattern)
+  ranked_options(edit judge, sweater.shape, player)
 }
 
 test "a player with no stitch has no options" { expect options_in("# #", :red).is_empty() }
@@ -27,16 +27,16 @@ test "an estimate is never a certain win" {
 }
 
 test "the certain wins are just the pulls that beat every reply" (seed: Int, player: Color) {
-  sample = random_sample(seed, 5, 4)
-  var judge = Solver(sample.pattern), referee = Referee(sample.pattern)
-  options = ranked_options(edit judge, sample.shape, player)
+  sweater = random_sweater(seed, 5, 4)
+  var judge = Solver(sweater.pattern), referee = Referee(sweater.pattern)
+  options = ranked_options(edit judge, sweater.shape, player)
   for option in options {
-    left = sample.pattern.pull(sample.shape, option.stitch)
+    left = sweater.pattern.pull(sweater.shape, option.stitch)
     expect option.is_certain_win(player) == not referee.mover_wins(left, player.other())
   }
 
   expect (options.first() is some(best) and best.is_certain_win(player))
-    == referee.mover_wins(sample.shape, player)
+    == referee.mover_wins(sweater.shape, player)
 }
 
 test "of equal pulls, the lowest comes first, and then the leftmost" {
@@ -51,13 +51,13 @@ test "among only estimates or only certain losses, the pull that leaves the best
     "#xo ox# #xo ox# #xo ox# / o #xo #x# o # oxo #x# o / " + "# o o # o # o # # o # o / ".repeat(5)
   (drawing, player): (Text, Color) =
     each((large, :blue), (large, :red), ("#x# o # / o o # #", :red))
-  sample = drawn(drawing)
-  var judge = Solver(sample.pattern)
-  options = ranked_options(edit judge, sample.shape, player)
+  sweater = drawn(drawing)
+  var judge = Solver(sweater.pattern)
+  options = ranked_options(edit judge, sweater.shape, player)
   expect not options[0].is_certain_win(player)
   var sums = List<Worth>()
   for option in options {
-    sums.push(judge.appraise(sample.pattern.pull(sample.shape, option.stitch)).worth)
+    sums.push(judge.appraise(sweater.pattern.pull(sweater.shape, option.stitch)).worth)
   }
 
   expect (if player is :red { sums } else { sums.reversed() }).is_sorted()

@@ -4,7 +4,7 @@ import random
 import ./fabric { Color, Pattern, Shape, Stitch }
 import ./knitting { Sweater }
 import ./names
-import ./samples { random_sample }
+import ./samples { random_sweater }
 import ./session { Session }
 import ./solver { Solver }
 import ./worth
@@ -486,12 +486,7 @@ fn watch_game(seed: Int, sweater: Sweater, is_gentle: Bool) {
 }
 
 test "a game on small fabric prints what happened" (seed: Int) {
-  sample = random_sample(seed, 5, 4)
-  watch_game(
-    seed,
-    Sweater { pattern: sample.pattern, shape: sample.shape },
-    is_gentle: each(false, true),
-  )
+  watch_game(seed, random_sweater(seed, 5, 4), is_gentle: each(false, true))
 }
 
 // Knitting keeps a sweater close to even, so these are dyed again to favor either side.

@@ -1,20 +1,19 @@
 import random
-import ./samples { drawn }
+import ./samples { drawn, large_blue_scrap }
 
-// A scrap of 42 blue stitches in columns a to f, and a red one in column g.
-const large = "#x# #x# #x# o / # #x# #x# # / " + "# # # # # # / ".repeat(5)
+const large = large_blue_scrap(beside: "o")
 
 fn scraps_in(drawing: Str) -> Text {
-  sample = drawn(drawing)
-  var tutor = Tutor(sample.pattern)
-  wording.printable(tutor.scrap_table(sample.shape).join("\n"))
+  sweater = drawn(drawing)
+  var tutor = Tutor(sweater.pattern)
+  wording.printable(tutor.scrap_table(sweater.shape).join("\n"))
 }
 
 fn advice(drawing: Str, player: Color) -> Text {
-  sample = drawn(drawing)
-  var tutor = Tutor(sample.pattern)
-  options = tutor.options(sample.shape, player)
-  lines = [reasoning(player, options)] + tutor.option_table(sample.shape, player, options)
+  sweater = drawn(drawing)
+  var tutor = Tutor(sweater.pattern)
+  options = tutor.options(sweater.shape, player)
+  lines = [reasoning(player, options)] + tutor.option_table(sweater.shape, player, options)
   wording.printable(lines.join("\n"))
 }
 
@@ -67,9 +66,9 @@ test "the tutor says when a certain win was preferred to a better estimate" {
 }
 
 fn derivation_of(drawing: Str) -> Text {
-  sample = drawn(drawing)
-  var tutor = Tutor(sample.pattern)
-  wording.printable(tutor.derivation(sample.pattern.scraps(sample.shape)[0]))
+  sweater = drawn(drawing)
+  var tutor = Tutor(sweater.pattern)
+  wording.printable(tutor.derivation(sweater.pattern.scraps(sweater.shape)[0]))
 }
 
 test "a scrap's worth is derived from each side's best pull" {
@@ -86,15 +85,15 @@ test "a scrap's worth is derived from each side's best pull" {
 }
 
 test "a verdict names the first pull just if its sum reads differently" {
-  sample = drawn(large)
-  var pattern = copy sample.pattern, rng = random.new(each(0..8))
+  sweater = drawn(large)
+  var pattern = copy sweater.pattern, rng = random.new(each(0..8))
   pattern.blue = Shape.empty()
-  for stitch in rng.sample(sample.shape.stitches(), 30) { pattern.blue.add(stitch) }
+  for stitch in rng.sample(sweater.shape.stitches(), 30) { pattern.blue.add(stitch) }
 
   var tutor = Tutor(pattern)
-  options = tutor.options(sample.shape, :blue)
+  options = tutor.options(sweater.shape, :blue)
   for option in options {
-    expect tutor.verdict_text(sample.shape, option.stitch).contains("I'd have pulled")
+    expect tutor.verdict_text(sweater.shape, option.stitch).contains("I'd have pulled")
       == (worth_text(option.leaves) != worth_text(options[0].leaves))
   }
 }

@@ -1,12 +1,12 @@
 import ./names
-import ./samples { Referee, drawn, random_sample }
+import ./samples { Referee, drawn, large_blue_scrap, random_sweater }
 
 // Returns the verdict on a pull, and then the name of any that's advised instead.
 fn judged(drawing: Str, name: Str) -> Text {
-  sample = drawn(drawing)
-  var coach = Solver(sample.pattern)
+  sweater = drawn(drawing)
+  var coach = Solver(sweater.pattern)
   stitch = names.parse_stitch(name) else panic("a stitch's name")
-  judgment = judge(edit coach, sample.shape, stitch)
+  judgment = judge(edit coach, sweater.shape, stitch)
   advice = judgment.advice else return judgment.verdict.name
   "{judgment.verdict.name} {names.of_stitch(advice)}"
 }
@@ -30,18 +30,18 @@ test "a game that's already lost has best and loose pulls, but no blunders" {
 }
 
 test "with a large scrap, even the tutor's own certain win is unsure" {
-  large = "#x# #x# #x# / # #x# #x# # / " + "# # # # # # / ".repeat(5)
+  large = large_blue_scrap()
   expect judged(large, "a6") == "unsure"
   expect judged(large, "b6") == "unsure"  // It leaves the same sum as a6.
   expect judged(large, "a7") == "unsure a6"
 }
 
 test "on small fabric, the blunders are just the pulls that turn a win into a loss" (seed: Int) {
-  sample = random_sample(seed, 5, 4)
-  var coach = Solver(sample.pattern), referee = Referee(sample.pattern)
-  could_win = referee.mover_wins(sample.shape, :blue)
-  for stitch in sample.pattern.pulls(sample.shape, :blue) {
-    loses = referee.mover_wins(sample.pattern.pull(sample.shape, stitch), :red)
-    expect (judge(edit coach, sample.shape, stitch).verdict == :blunder) == (could_win and loses)
+  sweater = random_sweater(seed, 5, 4)
+  var coach = Solver(sweater.pattern), referee = Referee(sweater.pattern)
+  could_win = referee.mover_wins(sweater.shape, :blue)
+  for stitch in sweater.pattern.pulls(sweater.shape, :blue) {
+    loses = referee.mover_wins(sweater.pattern.pull(sweater.shape, stitch), :red)
+    expect (judge(edit coach, sweater.shape, stitch).verdict == :blunder) == (could_win and loses)
   }
 }
