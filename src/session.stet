@@ -9,7 +9,7 @@ import ./solver
 import ./strategy { Option }
 import ./theory
 import ./tutor { Tutor }
-import ./wording
+import ./wording { ends_with_estimate }
 
 // The lines that promise or announce a result.
 const declaration = "Red declares: my win is certain."
@@ -178,7 +178,7 @@ fn Session.end_reply(edit self) -> List<Text> {
     @say(if @is_game_over() { "Type review, retry or quit." } else { pull_prompt })
   }
 
-  replace(edit @output, []).map(line => wording.printable(line))
+  replace(edit @output, [])
 }
 
 fn Session.toggle_tutor(edit self) {
@@ -201,7 +201,7 @@ fn Session.preview(edit self, stitch: Stitch) {
   claim identical(@game, old @game)
   claim before Session.say(_, prose) {
     if old @game.shape.has(stitch) {
-      prose.ends_with("\u{a0}(estimate).") != solver.is_solvable(
+      ends_with_estimate(prose) != solver.is_solvable(
         old @sweater.pattern,
         (old @sweater.pattern).pull(old @game.shape, stitch),
       )
@@ -221,7 +221,7 @@ fn Session.explain_scrap(edit self, column: Column) {
   claim before Session.say(_, prose) {
     if fabric.has_column((old @game.shape).columns(), column) {
       scrap = (old @sweater.pattern).scrap_at(old @game.shape, column)
-      prose.ends_with("\u{a0}(estimate).") != solver.is_solvable(old @sweater.pattern, scrap)
+      ends_with_estimate(prose) != solver.is_solvable(old @sweater.pattern, scrap)
     }
   }
 

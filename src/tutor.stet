@@ -1,5 +1,4 @@
 // Explains what the scraps are worth, why a pull is good, and how the player's pulls compare.
-import unicode
 import ./fabric { Color, Pattern, Shape, Stitch }
 import ./game { Round }
 import ./names
@@ -7,7 +6,7 @@ import ./solver { Appraisal, Solver }
 import ./strategy { Option }
 import ./theory { can_force_win }
 import ./verdicts
-import ./wording { worth_text }
+import ./wording { ends_with_estimate, indented_table, is_labeled_estimate, worth_text }
 import ./worth
 
 // How many of the best pulls are compared.
@@ -17,10 +16,6 @@ pub type Tutor { pub readonly solver: Solver }
   claim every method { @solver.pattern == old @solver.pattern }
 
 pub fn Tutor.new(pattern: Pattern) -> Tutor { Tutor { solver: Solver(pattern) } }
-
-fn indented_table(rows: [List<Text>], alignments: [unicode.Align]) -> List<Text> {
-  unicode.format_table(rows, alignments).lines().map(line => "  {line.trim_end()}")
-}
 
 pub fn Tutor.options(edit self, shape: Shape, player: Color) -> List<Option> {
   strategy.ranked_options(edit @solver, shape, player)
@@ -48,7 +43,7 @@ pub fn Tutor.knows_blue_is_lost(edit self, shape: Shape) -> Bool {
 }
 
 pub fn Tutor.sum_text(edit self, shape: Shape) -> Text {
-  claim solver.is_solvable(@solver.pattern, shape) != result.ends_with("\u{a0}(estimate)")
+  claim solver.is_solvable(@solver.pattern, shape) != is_labeled_estimate(result)
 
   worth_text(@solver.appraise(shape))
 }
@@ -56,7 +51,7 @@ pub fn Tutor.sum_text(edit self, shape: Shape) -> Text {
 // Explains how a scrap gets its worth.
 pub fn Tutor.derivation(edit self, scrap: Shape) -> Text {
   proved require not scrap.is_empty()
-  claim solver.is_solvable(@solver.pattern, scrap) != result.ends_with("\u{a0}(estimate).")
+  claim solver.is_solvable(@solver.pattern, scrap) != ends_with_estimate(result)
 
   opening = "Scrap {names.of_scrap(scrap)} has {scrap.size().with_noun("stitch", "stitches")}"
   if not solver.is_small(scrap) {
@@ -197,7 +192,7 @@ pub data Review { lines: List<Text>, blunder: Int? }
 spec fn reviews_rightly(row: [Text], pattern: Pattern, round: Round) -> Bool {
   [_, _, verdict, leaves, _, _] = row else return false
   verdicts.blames_rightly(verdict == "blunder", pattern, round.before, round.pull)
-    and leaves.ends_with("\u{a0}(estimate)")
+    and is_labeled_estimate(leaves)
       != solver.is_solvable(pattern, pattern.pull(round.before, round.pull))
 }
 
@@ -242,7 +237,7 @@ fn name_or_dash(stitch: Stitch?) -> Text { names.of_stitch(stitch else return "-
 
 fn Tutor.sum_left_by(edit self, shape: Shape, stitch: Stitch) -> Text {
   claim solver.is_solvable(@solver.pattern, @solver.pattern.pull(shape, stitch))
-    != result.ends_with("\u{a0}(estimate)")
+    != is_labeled_estimate(result)
 
   @sum_text(@solver.pattern.pull(shape, stitch))
 }

@@ -6,7 +6,7 @@ const large = large_blue_scrap(beside: "o")
 fn scraps_in(drawing: Str) -> Text {
   sweater = drawn(drawing)
   var tutor = Tutor(sweater.pattern)
-  wording.printable(tutor.scrap_table(sweater.shape).join("\n"))
+  tutor.scrap_table(sweater.shape).join("\n")
 }
 
 fn advice(drawing: Str, player: Color) -> Text {
@@ -14,7 +14,7 @@ fn advice(drawing: Str, player: Color) -> Text {
   var tutor = Tutor(sweater.pattern)
   options = tutor.options(sweater.shape, player)
   lines = [reasoning(player, options)] + tutor.option_table(sweater.shape, player, options)
-  wording.printable(lines.join("\n"))
+  lines.join("\n")
 }
 
 test "each scrap is listed with its exact worth, and then their sum" {
@@ -68,7 +68,7 @@ test "the tutor says when a certain win was preferred to a better estimate" {
 fn derivation_of(drawing: Str) -> Text {
   sweater = drawn(drawing)
   var tutor = Tutor(sweater.pattern)
-  wording.printable(tutor.derivation(sweater.pattern.scraps(sweater.shape)[0]))
+  wording.wrap(tutor.derivation(sweater.pattern.scraps(sweater.shape)[0])).join(" ")
 }
 
 test "a scrap's worth is derived from each side's best pull" {

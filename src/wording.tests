@@ -20,7 +20,7 @@ test "a worth that doesn't fit goes whole to the next line" (value: AnyWorth, is
   ending = "{printable(sum)}."
   for width in 1..=78 {
     start = "x".repeat(width)
-    lines = wrap("{start} {sum}.").map(line => printable(line))
+    lines = wrap("{start} {sum}.")
     gap = if "{start} {ending}".size <= 78 { " " } else { "\n" }
     expect lines.join("\n") == "{start}{gap}{ending}"
   }
