@@ -1,3 +1,4 @@
+// Tests the replies to the player's lines. The helpers come first, and then the tests by topic.
 import ./samples { drawn, large_blue_scrap }
 import ./verdicts
 
@@ -36,6 +37,8 @@ fn first_verdict(sweater: Sweater, pull: Str) -> Text {
   rest.cut_text(" Red pulls").0
 }
 
+// ---- Lines that are refused ----
+
 test "a refused line says why, and changes nothing" {
   var session = session_on(drawn("# o # o"))
   expect session.respond("b1") == ["b1 is red, and you may pull only blue stitches.", "Your pull?"]
@@ -44,18 +47,63 @@ test "a refused line says why, and changes nothing" {
   expect session.game.shape == drawn("# o # o").shape
 }
 
+test "a stitch or a column that has unraveled is as missing as one that was never knitted" {
+  var session = session_on(drawn("# # # o o"), typed: ["a1"])
+  expect session.respond(each("a1", "try a1")) == ["There's no stitch at a1.", "Your pull?"]
+  expect session.respond("why a") == ["There's no stitch in column a.", "Your pull?"]
+}
+
+test "a command with a missing, wrong or extra word gets a reminder, and costs no turn" {
+  var session = session_on(readme_sweater())
+  line = each("try", "why", "pull", "try z9", "why 3", "a11", "hint me")
+  expect session.respond(line) == ["Type a stitch such as c4, or help.", "Your pull?"]
+  expect session.game.shape == session.sweater.shape and session.game.turn == :blue
+}
+
+test "any line gets a prompt or an ending" (line: List<u8>) {
+  var session = session_on(drawn("#xo # o / o # o #"))
+  expect (session.respond(line).last() == "Your pull?")
+    != (session.has_quit or session.is_game_over())
+}
+
+// ---- A pull, and red's reply ----
+
 test "a pull tells what it unraveled, and how the scrap fell apart" {
   var session = session_on(drawn("# #xo # / o o #xo / . . # o"))
   expect session.respond("b1")[0]
     == "You pull b1, which unravels b2, c2, c3 and d3. Scrap b-d falls into c and d."
 }
 
-test "the player wins when red has nothing to pull" {
-  var session = session_on(drawn("# # # # / o"))
-  expect session.respond("a1").last_items(2)
-    == ["Red has nothing left to pull. You win!", closing_prompt]
-  expect session.is_game_over()
+test "the tutor explains red's pull and lists the scraps, until it's turned off" {
+  var session = session_on(drawn("# # # o / . . . o"))
+  round = session.respond("a1")
+  expect round.any(line => line.starts_with("Tutor: Of red's 2 pulls"))
+  expect round.has("  Sum           3  1 for blue")
+
+  expect session.respond("tutor") == ["The tutor is off.", "Your pull?"]
+  expect not session.respond("b1").any(line => line.contains("Tutor") or line.contains("Scrap"))
 }
+
+test "red still ranks a certain loss by its sum" {
+  var session = session_on(knitting.knit(7, :child, 0))
+  round = session.respond("c5")
+  expect round.any(line => line.starts_with("Red pulls f3"))
+  expect round.join(" ").contains("Tutor: Of red's 34 pulls, none leaves it a better sum than f3.")
+  rows = round.filter(line => line.contains("unknown"))
+  expect rows.map(row => row.trim().cut(' ').0) == ["f3", "j5", "j6"]
+  expect rows[0].ends_with(" 597/2048 for blue")
+}
+
+test "an estimate of exactly 0 has no side" {
+  var session = session_on(sweater_near_a_loss(), typed: ["h4"])
+  expect session.respond("c4").filter(line => line.contains("unknown")) == [
+    "  e7    a-l    unknown    0.01 for red (estimate)",
+    "  e6    a-l    unknown    0.00 (estimate)",
+    "  f6    a-l    unknown    0.06 for blue (estimate)",
+  ]
+}
+
+// ---- Red's declaration ----
 
 test "red declares a certain win once, even if the tutor is off, and then wins" {
   var session = session_on(drawn("# # o o"))
@@ -80,66 +128,7 @@ test "red declares nothing on an estimate, however far ahead it looks" {
   expect not round.any(line => line.contains("declares"))
 }
 
-test "try labels its sum an estimate just when it would leave a scrap of over 40 stitches" {
-  var session = session_on(drawn(large_blue_scrap()))
-  expect session.respond("try a7")
-    .has("Pulling a7 would take 1 stitch, and leave a sum of 41.00 for blue (estimate).")
-  expect session.respond("try a6")
-    .has("Pulling a6 would take 2 stitches, and leave a sum of 40 for blue.")
-}
-
-test "any line gets a prompt or an ending" (line: List<u8>) {
-  var session = session_on(drawn("#xo # o / o # o #"))
-  expect (session.respond(line).last() == "Your pull?")
-    != (session.has_quit or session.is_game_over())
-}
-
-test "the tutor explains red's pull and lists the scraps, until it's turned off" {
-  var session = session_on(drawn("# # # o / . . . o"))
-  round = session.respond("a1")
-  expect round.any(line => line.starts_with("Tutor: Of red's 2 pulls"))
-  expect round.has("  Sum           3  1 for blue")
-
-  expect session.respond("tutor") == ["The tutor is off.", "Your pull?"]
-  expect not session.respond("b1").any(line => line.contains("Tutor") or line.contains("Scrap"))
-}
-
-test "try, why and hint answer without making a pull" {
-  var session = session_on(drawn("# o # . / o # . ."))
-  preview = session.respond("try b1")
-  expect preview.has("  2  o  ~")
-  expect preview.has("Pulling b1 would take 2 stitches, and leave a sum of 1 1/2 for blue.")
-  expect session.respond("try d1")[0] == "There's no stitch at d1."
-  expect session.respond("why a")[0].starts_with("Tutor: Scrap a has 2 stitches.")
-  expect session.respond("why p")[0] == "There's no stitch in column p."
-  expect session.respond("hint")[0].contains("none leaves it a better sum than b2")
-  expect session.game.shape == session.sweater.shape
-}
-
-test "help lists every command and verdict, and costs no turn" {
-  var session = session_on(drawn("# o"))
-  [help, "Your pull?"] = session.respond(each("help", "?")) else panic("help, and then a prompt")
-  for word in [
-    "c4", "try", "why", "hint", "finish", "review", "retry", "show", "tutor", "help", "quit",
-  ] {
-    expect help.contains("\n  {word} ")
-  }
-
-  for verdict in verdicts.Verdict.all { expect help.contains("\n  {verdict} ") }
-  expect session.game.shape == session.sweater.shape
-}
-
-test "a stitch or a column that has unraveled is as missing as one that was never knitted" {
-  var session = session_on(drawn("# # # o o"), typed: ["a1"])
-  expect session.respond(each("a1", "try a1")) == ["There's no stitch at a1.", "Your pull?"]
-  expect session.respond("why a") == ["There's no stitch in column a.", "Your pull?"]
-}
-
-test "finish wins a sweater that's exactly in blue's favor" {
-  var session = session_on(knitting.knit(each(0..5), :baby, 0))
-  expect session.respond("finish").last_items(2)
-    == ["Red has nothing left to pull. You win!", closing_prompt]
-}
+// ---- Verdicts ----
 
 test "a typed pull is judged just after it's told, and before red's" {
   var session = session_on(readme_sweater())
@@ -152,15 +141,6 @@ test "a typed pull is judged just after it's told, and before red's" {
   )
   expect blunder.has("Red declares: my win is certain.")
   expect session.respond("g4").has("Round 3: best. g4 leaves 2 1/16 for red.")
-}
-
-test "an estimate that doesn't fit goes to the next line with its label" {
-  var session = session_on(knitting.knit(1, :child, 1))
-  expect session.respond("try e2").last_items(3) == [
-    "Pulling e2 would take 14 stitches, and leave a sum of",
-    "1.28 for blue (estimate).",
-    "Your pull?",
-  ]
 }
 
 test "a pull that wins the game is judged too" {
@@ -206,6 +186,117 @@ test "an unsure verdict names no pull that leaves the same exact sum" {
   expect first_verdict(knitting.knit(36, :child, 0), "h1") == "unsure. h1 leaves 39/128 for blue."
 }
 
+// ---- `try`, `why` and `help` ----
+
+test "try and why answer without making a pull" {
+  var session = session_on(drawn("# o # . / o # . ."))
+  preview = session.respond("try b1")
+  expect preview.has("  2  o  ~")
+  expect preview.has("Pulling b1 would take 2 stitches, and leave a sum of 1 1/2 for blue.")
+  expect session.respond("try d1")[0] == "There's no stitch at d1."
+  expect session.respond("why a")[0].starts_with("Tutor: Scrap a has 2 stitches.")
+  expect session.respond("why p")[0] == "There's no stitch in column p."
+  expect session.game.shape == session.sweater.shape
+}
+
+test "try labels its sum an estimate just when it would leave a scrap of over 40 stitches" {
+  var session = session_on(drawn(large_blue_scrap()))
+  expect session.respond("try a7")
+    .has("Pulling a7 would take 1 stitch, and leave a sum of 41.00 for blue (estimate).")
+  expect session.respond("try a6")
+    .has("Pulling a6 would take 2 stitches, and leave a sum of 40 for blue.")
+}
+
+test "an estimate that doesn't fit goes to the next line with its label" {
+  var session = session_on(knitting.knit(1, :child, 1))
+  expect session.respond("try e2").last_items(3) == [
+    "Pulling e2 would take 14 stitches, and leave a sum of",
+    "1.28 for blue (estimate).",
+    "Your pull?",
+  ]
+}
+
+test "why derives a scrap's worth, whatever follows the hyphen in its name" {
+  var session = session_on(readme_sweater())
+  expect session.respond(each("why c", "why c-zzz")).join("\n") == """
+    Tutor: Scrap a-h has 28 stitches. Blue's best pull, f4, leaves
+    1 11/32 for blue. Red's best pull, f3, leaves 1 3/8 for blue. The scrap is
+    worth the simplest number between those: 1 23/64 for blue.
+    Your pull?
+    """
+}
+
+test "help lists every command and verdict, and costs no turn" {
+  var session = session_on(drawn("# o"))
+  [help, "Your pull?"] = session.respond(each("help", "?")) else panic("help, and then a prompt")
+  for word in [
+    "c4", "try", "why", "hint", "finish", "review", "retry", "show", "tutor", "help", "quit",
+  ] {
+    expect help.contains("\n  {word} ")
+  }
+
+  for verdict in verdicts.Verdict.all { expect help.contains("\n  {verdict} ") }
+  expect session.game.shape == session.sweater.shape
+}
+
+// ---- `hint` ----
+
+test "hint answers without making a pull" {
+  var session = session_on(drawn("# o # . / o # . ."))
+  expect session.respond("hint")[0].contains("none leaves it a better sum than b2")
+  expect session.game.shape == session.sweater.shape
+}
+
+test "hint gives each pull's cost in its own scrap, and the sum of all that it leaves" {
+  var session = session_on(readme_sweater(), typed: ["a1", "f1", "b1"])
+  expect session.respond("hint").last_items(5).join("\n") == """
+      Pull  Scrap  Costs blue  Leaves a sum of
+      d2    c-d    1/2         3 for red
+      g2    g-h    1           3 1/2 for red
+      d1    c-d    1 1/2       4 for red
+    Your pull?
+    """
+}
+
+test "hint and a verdict put an estimate before a certain loss" {
+  var session = session_on(sweater_near_a_loss(), typed: ["h4"])
+  expect session.respond("hint").join("\n") == """
+    Tutor: Of blue's 29 pulls, c4 is the best that isn't a certain loss. A scrap
+    is still too large to solve, so nothing is certain.
+      Pull  Scrap  Costs blue  Leaves a sum of
+      c4    a-l    unknown     0.01 for red (estimate)
+      e5    a-l    unknown     0.02 for red (estimate)
+      c5    a-l    unknown     0.03 for red (estimate)
+    Your pull?
+    """
+  expect session.answer("i2").contains(
+    "Round 2: unsure. i2 leaves 43/4096 for red. "
+      + "I'd have pulled c4, which leaves 0.01 for red (estimate). Red pulls"
+  )
+
+  _ = session.respond("retry")
+  expect session.answer("c4")
+    .contains("Round 2: unsure. c4 leaves 0.01 for red (estimate). Red pulls")
+  expect session.answer("hint")
+    .starts_with("Tutor: Of blue's 26 pulls, none leaves it a better sum than e5.")
+}
+
+// ---- `finish` ----
+
+test "finish wins a sweater that's exactly in blue's favor" {
+  var session = session_on(knitting.knit(each(0..5), :baby, 0))
+  expect session.respond("finish").last_items(2)
+    == ["Red has nothing left to pull. You win!", closing_prompt]
+}
+
+test "finish passes over a certain loss, and wins" {
+  var session = session_on(sweater_near_a_loss(), typed: ["h4", "c4", "retry 2"])
+  expect session.respond("finish").has("Red has nothing left to pull. You win!")
+  expect session.review_rows()[1..3].map(row => "{row[1]} {row[5]}") == ["c4 e7", "e5 d4"]
+}
+
+// ---- `review` ----
+
 test "review lists the rounds and names the blunder, with the tutor on or off" {
   var session = session_on(readme_sweater(), typed: [each("show", "tutor"), "f4", "a1", "g4"])
   before = session.game.shape
@@ -220,16 +311,36 @@ test "review lists the rounds and names the blunder, with the tutor on or off" {
   expect session.game.shape == before
 }
 
+test "a review with no blunder says so" {
+  var session = session_on(readme_sweater(), typed: ["c3"])
+  expect session.respond("review")[2] == "No pull is known to have thrown away a win."
+}
+
+test "a sweater that was lost from the start has no pull to blame" {
+  var session = session_on(knitting.knit(88, :child, 1))
+  expect session.respond("finish").has("You have nothing left to pull. Red wins.")
+  rows = session.review_rows()
+  expect rows.size == 24 and rows.all(row => row[4] == "-")
+  expect session.respond("review")[25] == "No pull is known to have thrown away a win."
+}
+
+test "a review marks every blunder, and names the latest" {
+  var session =
+    session_on(knitting.knit(1, :baby, 0), typed: ["b4", "e2", "g4", "e1"], is_gentle: true)
+  rows = session.review_rows()
+  expect rows.map(row => row[5]) == ["c4", "f3", "f2", "h2"]
+  expect rows.filter(row => row[2] == "blunder").map(row => row[0]) == ["2", "4"]
+  expect session.respond("review")[5]
+    == "You threw away a win in round 4. Type retry 4 to try it again."
+}
+
 test "before any round, there's nothing to review or retry" {
   var session = session_on(readme_sweater(), typed: ["c1", "try f4"])
   expect session.respond(each("review", "retry", "retry 1", "retry x"))
     == ["No round has been played.", "Your pull?"]
 }
 
-test "a review with no blunder says so" {
-  var session = session_on(readme_sweater(), typed: ["c3"])
-  expect session.respond("review")[2] == "No pull is known to have thrown away a win."
-}
+// ---- `retry` ----
 
 test "retry goes back to just before a round, and draws the sweater as show does" {
   setting = each("show", "tutor")
@@ -262,6 +373,41 @@ test "retry refuses anything but a round that was played, and changes nothing" {
 
   expect session.review_rows().size == 2
   expect session.respond("show") == before
+}
+
+test "the winner is announced again when a retried game ends" {
+  var session = session_on(drawn(each("# # / o", "# o o")))
+  ending = session.respond("a1")
+  expect session.respond("retry").last() == "Your pull?"
+  expect session.respond("a1") == ending
+}
+
+test "a lost game can be retried and won" {
+  var session = session_on(readme_sweater(), typed: ["f4", "a1"])
+  expect session.respond("finish").last_items(2)
+    == ["You have nothing left to pull. Red wins.", closing_prompt]
+  for line in ["hint", "b1"] {
+    expect session.respond(line) == ["The game is over.", closing_prompt]
+  }
+
+  back = session.answer("retry 2")
+  expect back.starts_with("Back to round 2.") and back.ends_with("Your pull?")
+  expect back.contains("26  1 3/8 for blue") and not back.contains("~")
+
+  round = session.answer("b4")
+  expect round.contains("Red pulls f3") and not round.contains("declares")
+  expect session.respond("finish").has("Red has nothing left to pull. You win!")
+  rows = session.review_rows()
+  expect rows[rows.size - 1][5] == "-"
+}
+
+// ---- The end of a game ----
+
+test "the player wins when red has nothing to pull" {
+  var session = session_on(drawn("# # # # / o"))
+  expect session.respond("a1").last_items(2)
+    == ["Red has nothing left to pull. You win!", closing_prompt]
+  expect session.is_game_over()
 }
 
 test "after a win or a loss, a pull, hint and finish are refused" {
@@ -301,39 +447,7 @@ test "any line is answered when no fabric is left" (line: List<u8>) {
   expect not session.respond(line).has("Red has nothing left to pull. You win!")
 }
 
-test "the winner is announced again when a retried game ends" {
-  var session = session_on(drawn(each("# # / o", "# o o")))
-  ending = session.respond("a1")
-  expect session.respond("retry").last() == "Your pull?"
-  expect session.respond("a1") == ending
-}
-
-test "a lost game can be retried and won" {
-  var session = session_on(readme_sweater(), typed: ["f4", "a1"])
-  expect session.respond("finish").last_items(2)
-    == ["You have nothing left to pull. Red wins.", closing_prompt]
-  for line in ["hint", "b1"] {
-    expect session.respond(line) == ["The game is over.", closing_prompt]
-  }
-
-  back = session.answer("retry 2")
-  expect back.starts_with("Back to round 2.") and back.ends_with("Your pull?")
-  expect back.contains("26  1 3/8 for blue") and not back.contains("~")
-
-  round = session.answer("b4")
-  expect round.contains("Red pulls f3") and not round.contains("declares")
-  expect session.respond("finish").has("Red has nothing left to pull. You win!")
-  rows = session.review_rows()
-  expect rows[rows.size - 1][5] == "-"
-}
-
-test "a sweater that was lost from the start has no pull to blame" {
-  var session = session_on(knitting.knit(88, :child, 1))
-  expect session.respond("finish").has("You have nothing left to pull. Red wins.")
-  rows = session.review_rows()
-  expect rows.size == 24 and rows.all(row => row[4] == "-")
-  expect session.respond("review")[25] == "No pull is known to have thrown away a win."
-}
+// ---- A gentle red ----
 
 test "the tutor says that red went easy, in place of its reasoning and its table of pulls" {
   var gentle = session_on(readme_sweater(), is_gentle: true), usual = session_on(readme_sweater())
@@ -358,6 +472,14 @@ test "of several best pulls, the tutor names the one that red ranked first" {
   )
 }
 
+test "an easy pull that makes red's win certain is explained, and then declared" {
+  var session = session_on(readme_sweater(), typed: ["f4"], is_gentle: true)
+  expect session.answer("a1").contains(
+    "Red pulls e4. Tutor: Red went easy. e4 leaves 2 for red. "
+      + "Its best was f3, which leaves 2 1/32 for red. Red declares: my win is certain."
+  )
+}
+
 test "with the tutor off, red goes easy and nothing says so" {
   var session = session_on(readme_sweater(), typed: ["tutor", "f4"], is_gentle: true)
   round = session.answer("g4")
@@ -379,16 +501,6 @@ test "a usual pull is explained as usual, and red stays gentle after a retry" {
   expect round.contains("Tutor: Of red's 3 pulls, none leaves it a better sum than c1.")
   _ = session.respond("retry 2")
   expect session.respond("b4").has("Red pulls e4.")
-}
-
-test "a review marks every blunder, and names the latest" {
-  var session =
-    session_on(knitting.knit(1, :baby, 0), typed: ["b4", "e2", "g4", "e1"], is_gentle: true)
-  rows = session.review_rows()
-  expect rows.map(row => row[5]) == ["c4", "f3", "f2", "h2"]
-  expect rows.filter(row => row[2] == "blunder").map(row => row[0]) == ["2", "4"]
-  expect session.respond("review")[5]
-    == "You threw away a win in round 4. Type retry 4 to try it again."
 }
 
 test "red doesn't go easy while a scrap is too large to solve" {
@@ -417,88 +529,4 @@ test "where going easy would lose a declared win, red's usual pull is explained 
   expect round.contains("Red pulls b2") and not round.contains("easy")
   expect round.contains("Tutor: Of red's 7 pulls, none leaves it a better sum than b2.")
   expect session.respond("finish").has("You have nothing left to pull. Red wins.")
-}
-
-test "hint and a verdict put an estimate before a certain loss" {
-  var session = session_on(sweater_near_a_loss(), typed: ["h4"])
-  expect session.respond("hint").join("\n") == """
-    Tutor: Of blue's 29 pulls, c4 is the best that isn't a certain loss. A scrap
-    is still too large to solve, so nothing is certain.
-      Pull  Scrap  Costs blue  Leaves a sum of
-      c4    a-l    unknown     0.01 for red (estimate)
-      e5    a-l    unknown     0.02 for red (estimate)
-      c5    a-l    unknown     0.03 for red (estimate)
-    Your pull?
-    """
-  expect session.answer("i2").contains(
-    "Round 2: unsure. i2 leaves 43/4096 for red. "
-      + "I'd have pulled c4, which leaves 0.01 for red (estimate). Red pulls"
-  )
-
-  _ = session.respond("retry")
-  expect session.answer("c4")
-    .contains("Round 2: unsure. c4 leaves 0.01 for red (estimate). Red pulls")
-  expect session.answer("hint")
-    .starts_with("Tutor: Of blue's 26 pulls, none leaves it a better sum than e5.")
-}
-
-test "finish passes over a certain loss, and wins" {
-  var session = session_on(sweater_near_a_loss(), typed: ["h4", "c4", "retry 2"])
-  expect session.respond("finish").has("Red has nothing left to pull. You win!")
-  expect session.review_rows()[1..3].map(row => "{row[1]} {row[5]}") == ["c4 e7", "e5 d4"]
-}
-
-test "red still ranks a certain loss by its sum" {
-  var session = session_on(knitting.knit(7, :child, 0))
-  round = session.respond("c5")
-  expect round.any(line => line.starts_with("Red pulls f3"))
-  expect round.join(" ").contains("Tutor: Of red's 34 pulls, none leaves it a better sum than f3.")
-  rows = round.filter(line => line.contains("unknown"))
-  expect rows.map(row => row.trim().cut(' ').0) == ["f3", "j5", "j6"]
-  expect rows[0].ends_with(" 597/2048 for blue")
-}
-
-test "an easy pull that makes red's win certain is explained, and then declared" {
-  var session = session_on(readme_sweater(), typed: ["f4"], is_gentle: true)
-  expect session.answer("a1").contains(
-    "Red pulls e4. Tutor: Red went easy. e4 leaves 2 for red. "
-      + "Its best was f3, which leaves 2 1/32 for red. Red declares: my win is certain."
-  )
-}
-
-test "hint gives each pull's cost in its own scrap, and the sum of all that it leaves" {
-  var session = session_on(readme_sweater(), typed: ["a1", "f1", "b1"])
-  expect session.respond("hint").last_items(5).join("\n") == """
-      Pull  Scrap  Costs blue  Leaves a sum of
-      d2    c-d    1/2         3 for red
-      g2    g-h    1           3 1/2 for red
-      d1    c-d    1 1/2       4 for red
-    Your pull?
-    """
-}
-
-test "an estimate of exactly 0 has no side" {
-  var session = session_on(sweater_near_a_loss(), typed: ["h4"])
-  expect session.respond("c4").filter(line => line.contains("unknown")) == [
-    "  e7    a-l    unknown    0.01 for red (estimate)",
-    "  e6    a-l    unknown    0.00 (estimate)",
-    "  f6    a-l    unknown    0.06 for blue (estimate)",
-  ]
-}
-
-test "why derives a scrap's worth, whatever follows the hyphen in its name" {
-  var session = session_on(readme_sweater())
-  expect session.respond(each("why c", "why c-zzz")).join("\n") == """
-    Tutor: Scrap a-h has 28 stitches. Blue's best pull, f4, leaves
-    1 11/32 for blue. Red's best pull, f3, leaves 1 3/8 for blue. The scrap is
-    worth the simplest number between those: 1 23/64 for blue.
-    Your pull?
-    """
-}
-
-test "a command with a missing, wrong or extra word gets a reminder, and costs no turn" {
-  var session = session_on(readme_sweater())
-  line = each("try", "why", "pull", "try z9", "why 3", "a11", "hint me")
-  expect session.respond(line) == ["Type a stitch such as c4, or help.", "Your pull?"]
-  expect session.game.shape == session.sweater.shape and session.game.turn == :blue
 }
