@@ -3,16 +3,9 @@
 import random
 import ./knitting { Sweater }
 import ./names
+import ./reading { Pull, pull_in }
 import ./samples { random_sweater }
 import ./session { Session }
-
-// Reads the names of the player's pulls from a reply.
-fn pulls_in(reply: [Text]) -> List<Text> {
-  reply.filter_map(line => {
-    story = try line.strip_prefix("You pull ")
-    "{story.cut(',').0.cut('.').0}"
-  })
-}
 
 fn random_line(edit rng: random.Rng, sweater: Sweater) -> Text {
   stitch = rng.choice(sweater.shape.stitches()) else panic("a sweater has stitches")
@@ -33,17 +26,17 @@ fn random_line(edit rng: random.Rng, sweater: Sweater) -> Text {
 // Plays several games to the end. Each after the first starts from a round of the one before it.
 fn check_retries(seed: Int, sweater: Sweater, is_gentle: Bool) {
   var rng = random.new(seed), retried = Session(sweater, false, is_gentle)
-  var pulls = List<Text>(), is_tutor_on = true
+  var pulls = List<Pull>(), is_tutor_on = true
   for _ in 0..4 {
     var fresh = Session(sweater, false, is_gentle)
     if not is_tutor_on { _ = fresh.respond("tutor") }
-    for pull in pulls { _ = fresh.respond(pull) }
+    for pull in pulls { _ = fresh.respond(names.of_stitch(pull.stitch)) }
 
     lines = List.filled_by(20, _ => random_line(edit rng, sweater)) + ["finish", "review"]
     for line in lines {
       reply = retried.respond(line)
       expect reply == fresh.respond(line)
-      pulls += pulls_in(reply)
+      pulls += reply.filter_map(each => pull_in(each)).filter(pull => pull.player == :blue)
       if line == "tutor" { is_tutor_on = not is_tutor_on }
     }
 

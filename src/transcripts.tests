@@ -4,6 +4,10 @@ import random
 import ./fabric { Color, Pattern, Shape, Stitch }
 import ./knitting { Sweater }
 import ./names
+import ./reading {
+  leading_stitch, names_after, picture_in, pull_in, story_in, table_in, unbreakable_parts,
+  verdict_in,
+}
 import ./samples { random_sweater }
 import ./session { Session }
 import ./solver { Solver }
@@ -45,41 +49,6 @@ fn scraps_in(pattern: Pattern, shape: Shape) -> List<Shape> {
 
 fn has_large_scrap(pattern: Pattern, shape: Shape) -> Bool {
   scraps_in(pattern, shape).any(scrap => scrap.size() > 40)
-}
-
-// Reads the stitch that a text starts with, as in "c4, which unravels".
-fn leading_stitch(text: Str) -> Stitch? {
-  names.parse_stitch(text.cut(' ').0.trim_chars(ascii_set(",.")))
-}
-
-// Reads a list such as "a2, b2 and b3." that follows these words, if they're in the text.
-fn names_after(text: Str, words: Str) -> List<Text> {
-  rest = text.cut_text(words).1 else return []
-  rest.cut('.').0.replace(" and ", " ").replace(",", "").words().map(name => "{name}")
-}
-
-// Reads the stitch in a line that tells of a pull.
-fn pulled_in(line: Str) -> Stitch? {
-  story = try (line.strip_prefix("You pull ") else line.strip_prefix("Red pulls "))
-  leading_stitch(story) else panic("a pull names its stitch")
-}
-
-// Splits a line at its spaces, except those inside a worth such as "1 5/16 for blue".
-fn unbreakable_parts(line: Str) -> List<Text> {
-  var parts = List<Text>(), is_in_worth = false
-  for word in line.split(' ') {
-    bare = word.trim_chars(ascii_set(",."))
-    if is_in_worth and (bare.has('/') or bare is "for" | "blue" | "red" | "(estimate)") {
-      parts[parts.size - 1] += " {word}"
-    } else {
-      parts.push(word)
-      is_in_worth = word[0].is_digit()
-    }
-
-    if bare != word { is_in_worth = false }
-  }
-
-  parts
 }
 
 // Checks that a sentence goes on to the next line only where its next word, or the whole of its
@@ -133,12 +102,12 @@ fn Watcher.follow(edit self, reply: [Text]) {
       @rounds[@rounds.size - 1].has_declaration = true
     }
 
-    stitch = pulled_in(line) else continue
+    reading.Pull { player, stitch } = pull_in(line) else continue
     expect not is_declaration_due
-    expect line.starts_with("You") == (@turn == :blue)
+    expect player == @turn
     expect @shape.has(stitch) and @pattern.blue.has(stitch) == (@turn == :blue)
     if @turn == :red { expect stitch == @expected_reply() }
-    @check_story(reply[at..], stitch)
+    @check_story(story_in(reply[at..]), stitch)
     match @turn {
       :blue => @rounds.push(WatchedRound { before: @shape, pull: stitch })
       :red => @rounds[@rounds.size - 1].reply = stitch
@@ -153,10 +122,8 @@ fn Watcher.follow(edit self, reply: [Text]) {
   expect not is_declaration_due
 }
 
-// Checks what the first pull in these lines is said to unravel, and to break its scrap into.
-fn Watcher.check_story(self, lines: [Text], stitch: Stitch) {
-  more = lines[1..].find_where(line => pulled_in(line) is not none) else (lines.size - 1)
-  story = lines[..more + 1].join(" ")
+// Checks what a pull is said to unravel, and to break its scrap into.
+fn Watcher.check_story(self, story: Str, stitch: Stitch) {
   left = @pattern.pull(@shape, stitch)
   fallen = @shape.stitches().filter(other => other != stitch and not left.has(other))
   expect names_after(story, "which unravels") == fallen.map(other => names.of_stitch(other))
@@ -202,14 +169,6 @@ fn Watcher.worth_text(edit self, shape: Shape) -> Text {
 
 fn Watcher.check_worth(edit self, text: Str, shape: Shape) {
   expect text.trim_suffix(".").ends_with(" {@worth_text(shape)}")
-}
-
-// Returns the rows of the table whose heading starts with these words, if the reply has it.
-fn table_in(reply: [Text], heading: Str) -> List<Text> {
-  top = reply.find_where(line => line.starts_with("  {heading}")) else return []
-  end = reply[top..].find_where(line => not line.starts_with("  "))
-    else panic("a last line follows")
-  reply[top + 1..top + end].map(line => line.trim())
 }
 
 fn Watcher.check_scrap_table(edit self, rows: [Text]) {
@@ -350,29 +309,15 @@ fn Watcher.check_verdict(edit self, reply: [Text]) {
     expected += " I'd have pulled {names.of_stitch(pull)}, which leaves {other_sum}."
   }
 
-  start = reply.find_where(line => line.starts_with("Round")) else panic("a verdict")
-  end = reply.find_where(line => line.starts_with("Red pulls") or line == "")
-    else panic("a picture")
-  expect reply[start..end].join(" ") == expected
+  expect verdict_in(reply) == expected
 }
 
 // Checks that a reply's picture shows the stitches in `shape`, and loose yarn for the rest of those
 // in `before`.
 fn Watcher.check_picture(self, reply: [Text], before: Shape, shape: Shape) {
-  var blue = Shape.empty(), drawn = Shape.empty(), loose = Shape.empty()
-  for line in reply {
-    number = line.first_bytes(3).trim().to_int() else continue
-    if not line.starts_with(" ") { continue }
-    for at, symbol in line.bytes[3..] {
-      stitch = Stitch { row: number - 1, column: at / 3 }
-      if symbol is '#' | 'o' { drawn.add(stitch) }
-      if symbol == '#' { blue.add(stitch) }
-      if symbol == '~' { loose.add(stitch) }
-    }
-  }
-
-  expect drawn == shape and blue.stitches() == @pattern.pulls(shape, :blue)
-  expect loose.stitches() == before.stitches().filter(stitch => not shape.has(stitch))
+  picture = picture_in(reply)
+  expect picture.stitches == shape and picture.blue.stitches() == @pattern.pulls(shape, :blue)
+  expect picture.loose_yarn.stitches() == before.stitches().filter(stitch => not shape.has(stitch))
 }
 
 // Types a line, and checks the pulls, the declaration, the ending and the wrapping in the reply.
