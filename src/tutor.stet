@@ -81,13 +81,10 @@ pub fn Tutor.scrap_table(edit self, shape: Shape) -> List<Text> {
   var rows: List<List<Text>> = [["Scrap", "Stitches", "Spare moves"]]
   scraps = @solver.pattern.scraps(shape)
   for scrap in scraps {
-    rows.push([names.of_scrap(scrap), "{scrap.size()}", worth_text(@solver.appraise(scrap))])
+    rows.push([names.of_scrap(scrap), "{scrap.size()}", @sum_text(scrap)])
   }
 
-  if scraps.size > 1 {
-    rows.push(["Sum", "{shape.size()}", worth_text(@solver.appraise(shape))])
-  }
-
+  if scraps.size > 1 { rows.push(["Sum", "{shape.size()}", @sum_text(shape)]) }
   indented_table(rows, [:left, :right, :left])
 }
 
@@ -179,9 +176,9 @@ pub fn Tutor.verdict_text(edit self, shape: Shape, stitch: Stitch) -> Text {
   claim verdicts.blames_rightly(result.starts_with("blunder"), @solver.pattern, shape, stitch)
 
   judgment = verdicts.judge(edit @solver, shape, stitch)
-  text = "{judgment.verdict}. {names.of_stitch(stitch)} leaves {@sum_left_by(shape, stitch)}."
+  text = "{judgment.verdict}. {names.of_stitch(stitch)} leaves {worth_text(judgment.made.leaves)}."
   advice = judgment.advice else return text
-  "{text} I'd have pulled {names.of_stitch(advice)}, which leaves {@sum_left_by(shape, advice)}."
+  "{text} I'd have pulled {names.of_stitch(advice.stitch)}, which leaves {worth_text(advice.leaves)}."
 }
 
 // A table of the rounds, and the number of the latest that has a blunder. A game can have several,
@@ -224,8 +221,8 @@ pub fn Tutor.review(edit self, rounds: [Round]) -> Review {
       "{at + 1}",
       names.of_stitch(round.pull),
       "{judgment.verdict}",
-      @sum_left_by(round.before, round.pull),
-      name_or_dash(judgment.advice),
+      worth_text(judgment.made.leaves),
+      name_or_dash(judgment.advice?.stitch),
       name_or_dash(round.reply),
     ])
   }
@@ -234,10 +231,3 @@ pub fn Tutor.review(edit self, rounds: [Round]) -> Review {
 }
 
 fn name_or_dash(stitch: Stitch?) -> Text { names.of_stitch(stitch else return "-") }
-
-fn Tutor.sum_left_by(edit self, shape: Shape, stitch: Stitch) -> Text {
-  claim solver.is_solvable(@solver.pattern, @solver.pattern.pull(shape, stitch))
-    != is_labeled_estimate(result)
-
-  @sum_text(@solver.pattern.pull(shape, stitch))
-}

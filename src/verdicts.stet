@@ -1,15 +1,15 @@
 // Judges one of the player's pulls, by comparing it with the others that they could have made.
 import ./fabric { Pattern, Shape, Stitch }
 import ./solver { Solver, is_solvable, stays_solvable }
-import ./strategy
+import ./strategy { Option }
 import ./theory { can_force_win }
 import ./wording { worth_text }
 
 pub type Verdict = blunder | unsure | best | loose
 
-// `advice` is the pull that the tutor would have made instead, unless the two sums are printed
-// alike.
-pub data Judgment { verdict: Verdict, advice: Stitch? }
+// `made` is the pull that was judged. `advice` is the one that the tutor would have made instead,
+// unless their sums are printed alike.
+pub data Judgment { verdict: Verdict, made: Option, advice: Option? }
 
 // The player could force a win before this pull, and can't after it.
 pub spec fn throws_away_a_win(pattern: Pattern, shape: Shape, stitch: Stitch) -> Bool {
@@ -36,6 +36,10 @@ pub fn judge(edit solver: Solver, shape: Shape, stitch: Stitch) -> Judgment {
   claim (result.verdict == :unsure)
     == (result.verdict != :blunder and not is_solvable(pattern, shape))
 
+  // Each sum belongs to its pull, and is an estimate just if that pull leaves a large scrap.
+  claim result.made.stitch == stitch and result.made.is_sound(pattern, shape, :blue)
+  claim if result.advice is some(advice) { advice.is_sound(pattern, shape, :blue) }
+
   options = strategy.ranked_options(edit solver, shape, :blue)
   prove every other: Stitch {
     if is_solvable(pattern, shape) { is_solvable(pattern, pattern.pull(shape, other)) }
@@ -57,5 +61,5 @@ pub fn judge(edit solver: Solver, shape: Shape, stitch: Stitch) -> Judgment {
   }
 
   is_alike = worth_text(first.leaves) == worth_text(made.leaves)
-  Judgment { verdict, advice: if is_alike { none } else { first.stitch } }
+  Judgment { verdict, made, advice: if is_alike { none } else { first } }
 }

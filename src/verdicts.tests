@@ -8,7 +8,7 @@ fn judged(drawing: Str, name: Str) -> Text {
   stitch = names.parse_stitch(name) else panic("a stitch's name")
   judgment = judge(edit coach, sweater.shape, stitch)
   advice = judgment.advice else return judgment.verdict.name
-  "{judgment.verdict.name} {names.of_stitch(advice)}"
+  "{judgment.verdict.name} {names.of_stitch(advice.stitch)}"
 }
 
 test "a pull that loses is a blunder, even if the win would have left only 0" {
