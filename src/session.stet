@@ -5,10 +5,10 @@ import ./game { Game, Reply }
 import ./knitting { Sweater }
 import ./names
 import ./picture
-import ./solver
+import ./solver { Solver }
 import ./strategy { Option }
 import ./theory
-import ./tutor { Tutor }
+import ./tutor
 import ./wording { ends_with_estimate }
 
 // The lines that promise or announce a result.
@@ -26,14 +26,14 @@ const no_rounds = "No round has been played."
 pub type Session {
   sweater: Sweater,
   game: Game,
-  tutor: Tutor,
+  tutor_solver: Solver,
   is_tutor_on: Bool,
   is_colored: Bool,
   pub readonly has_quit: Bool,
   output: List<Text>,
 }
   // The picture, the game and the tutor are all about the same sweater.
-  claim @game.solver.pattern == @sweater.pattern and @tutor.solver.pattern == @sweater.pattern
+  claim @game.solver.pattern == @sweater.pattern and @tutor_solver.pattern == @sweater.pattern
   claim not @sweater.shape.is_empty()
 
   // Even after a retry, the game's history starts from the whole sweater.
@@ -55,7 +55,7 @@ pub fn Session.new(sweater: Sweater, is_colored: Bool, is_gentle: Bool = false) 
   Session {
     sweater,
     game: Game(sweater.pattern, sweater.shape, is_gentle),
-    tutor: Tutor(sweater.pattern),
+    tutor_solver: Solver(sweater.pattern),
     is_tutor_on: true,
     is_colored,
     has_quit: false,
@@ -98,7 +98,7 @@ pub fn Session.greet(edit self) -> List<Text> {
   red = picture.symbol(:red, @is_colored)
   @output.push("You are blue ({blue}), and the computer is red ({red}). Type help for the rules.")
   @show(@game.shape)
-  if @tutor.knows_blue_is_lost(@sweater.shape) { @say(lost_warning) }
+  if strategy.knows_blue_is_lost(edit @tutor_solver, @sweater.shape) { @say(lost_warning) }
   @announce_any_winner()
   @end_reply()
 }
@@ -146,7 +146,7 @@ pub fn Session.respond(edit self, line: [u8]) -> List<Text> {
     some(:pull(stitch)) => @pull(stitch)
     some(:preview(stitch)) => @preview(stitch)
     some(:why(column)) => @explain_scrap(column)
-    some(:hint) => @explain(@game.shape, :blue, @tutor.options(@game.shape, :blue))
+    some(:hint) => @hint()
     some(:finish) => @finish()
     some(:review) => @review()
     some(:retry(choice)) => @retry(choice)
@@ -213,7 +213,7 @@ fn Session.preview(edit self, stitch: Stitch) {
   @draw(@game.shape, left)
   count = @game.shape.without(left).size().with_noun("stitch", "stitches")
   @say(
-    "Pulling {names.of_stitch(stitch)} would take {count}, and leave a sum of {@tutor.sum_text(left)}."
+    "Pulling {names.of_stitch(stitch)} would take {count}, and leave a sum of {tutor.sum_text(edit @tutor_solver, left)}."
   )
 }
 
@@ -226,10 +226,18 @@ fn Session.explain_scrap(edit self, column: Column) {
   }
 
   if fabric.has_column(@game.shape.columns(), column) {
-    @say("Tutor: {@tutor.derivation(@sweater.pattern.scrap_at(@game.shape, column))}")
+    @say(
+      "Tutor: {tutor.derivation(edit @tutor_solver, @sweater.pattern.scrap_at(@game.shape, column))}"
+    )
   } else {
     @say("There's no stitch in column {names.of_column(column)}.")
   }
+}
+
+fn Session.hint(edit self) {
+  proved require @game.turn == :blue and not @is_game_over()
+
+  @explain(@game.shape, :blue, strategy.ranked_options(edit @tutor_solver, @game.shape, :blue))
 }
 
 // Makes the tutor's choice for the player, round after round.
@@ -244,7 +252,7 @@ fn Session.finish(edit self) {
     invariant @is_between_rounds()
     decreases @game.shape.size()
 
-    best = @tutor.options(@game.shape, :blue)[0]
+    best = strategy.ranked_options(edit @tutor_solver, @game.shape, :blue)[0]
     @play_round(best.stitch, is_explained: false) catch _ { panic("the tutor's pull is legal") }
   }
 
@@ -254,7 +262,7 @@ fn Session.finish(edit self) {
 // Judges the pulls only now, so that a game with the tutor off doesn't wait for verdicts.
 fn Session.review(edit self) {
   if @game.rounds.is_empty() { return @say(no_rounds) }
-  review = @tutor.review(@game.rounds)
+  review = tutor.review(edit @tutor_solver, @game.rounds)
   @output += review.lines
   if review.blunder is some(number) {
     @say("You threw away a win in round {number}. Type retry {number} to try it again.")
@@ -316,7 +324,7 @@ fn Session.play_round(edit self, stitch: Stitch, is_explained: Bool) {
   @game.pull(stitch)
   @say("You pull {@story_of(stitch, start)}")
   if is_explained {
-    @say("Round {@game.rounds.size}: {@tutor.verdict_text(start, stitch)}")
+    @say("Round {@game.rounds.size}: {tutor.verdict_text(edit @tutor_solver, start, stitch)}")
   }
 
   before_reply = @game.shape
@@ -372,7 +380,7 @@ fn Session.explain(edit self, shape: Shape, player: Color, options: [Option]) {
   }
 
   @say("Tutor: {tutor.reasoning(player, options)}")
-  @output += @tutor.option_table(shape, player, options)
+  @output += tutor.option_table(edit @tutor_solver, shape, player, options)
 }
 
 // Names the latest pull, and tells what it did to the fabric that was there before it.
@@ -401,7 +409,7 @@ fn Session.story_of(self, stitch: Stitch, before: Shape) -> Text {
 fn Session.show(edit self, before: Shape) {
   @draw(before, @game.shape)
   if @is_tutor_on and not @game.shape.is_empty() {
-    @output += @tutor.scrap_table(@game.shape)
+    @output += tutor.scrap_table(edit @tutor_solver, @game.shape)
     @output.push("")
   }
 }

@@ -138,3 +138,25 @@ pub fn ranked_options(edit solver: Solver, shape: Shape, player: Color) -> List<
 
   options
 }
+
+// If red could spend a pull and still be certain to win, blue is lost however good the estimate
+// looks. This misses some lost sweaters.
+pub fn knows_blue_is_lost(edit solver: Solver, shape: Shape) -> Bool {
+  spec pattern = old solver.pattern
+  claim solver.pattern == pattern
+  claim result == any stitch: Stitch {
+    pattern.can_pull(shape, :red, stitch) and is_known_to_win(pattern, shape, :red, stitch)
+  }
+
+  claim if result { not can_force_win(pattern, shape, :blue) }
+
+  prove every stitch: Stitch {
+    if can_force_win(pattern, shape, :blue) and pattern.can_pull(shape, :red, stitch) {
+      can_force_win(pattern, pattern.pull(shape, stitch), :blue)
+    }
+  } by {
+    theory.a_red_pull_spoils_no_win(pattern, shape, stitch)
+  }
+
+  ranked_options(edit solver, shape, :red).any(option => option.is_certain_win(:red))
+}

@@ -2,9 +2,8 @@
 import ./fabric { Color, Pattern, Shape, Stitch }
 import ./game { Round }
 import ./names
-import ./solver { Appraisal, Solver }
+import ./solver { Solver, is_small, is_solvable, max_solved_stitches, strip_columns }
 import ./strategy { Option }
-import ./theory { can_force_win }
 import ./verdicts
 import ./wording { ends_with_estimate, indented_table, is_labeled_estimate, worth_text }
 import ./worth
@@ -12,55 +11,25 @@ import ./worth
 // How many of the best pulls are compared.
 const shown_options = 3
 
-pub type Tutor { pub readonly solver: Solver }
-  claim every method { @solver.pattern == old @solver.pattern }
+pub fn sum_text(edit solver: Solver, shape: Shape) -> Text {
+  claim is_solvable(solver.pattern, shape) != is_labeled_estimate(result)
 
-pub fn Tutor.new(pattern: Pattern) -> Tutor { Tutor { solver: Solver(pattern) } }
-
-pub fn Tutor.options(edit self, shape: Shape, player: Color) -> List<Option> {
-  strategy.ranked_options(edit @solver, shape, player)
-}
-
-// If red could spend a pull and still be certain to win, blue is lost however good the estimate
-// looks. This misses some lost sweaters.
-pub fn Tutor.knows_blue_is_lost(edit self, shape: Shape) -> Bool {
-  spec pattern = old @solver.pattern
-  claim result == any stitch: Stitch {
-    pattern.can_pull(shape, :red, stitch) and strategy.is_known_to_win(pattern, shape, :red, stitch)
-  }
-
-  claim if result { not can_force_win(pattern, shape, :blue) }
-
-  prove every stitch: Stitch {
-    if can_force_win(pattern, shape, :blue) and pattern.can_pull(shape, :red, stitch) {
-      can_force_win(pattern, pattern.pull(shape, stitch), :blue)
-    }
-  } by {
-    theory.a_red_pull_spoils_no_win(pattern, shape, stitch)
-  }
-
-  @options(shape, :red).any(option => option.is_certain_win(:red))
-}
-
-pub fn Tutor.sum_text(edit self, shape: Shape) -> Text {
-  claim solver.is_solvable(@solver.pattern, shape) != is_labeled_estimate(result)
-
-  worth_text(@solver.appraise(shape))
+  worth_text(solver.appraise(shape))
 }
 
 // Explains how a scrap gets its worth.
-pub fn Tutor.derivation(edit self, scrap: Shape) -> Text {
+pub fn derivation(edit solver: Solver, scrap: Shape) -> Text {
   proved require not scrap.is_empty()
-  claim solver.is_solvable(@solver.pattern, scrap) != ends_with_estimate(result)
+  claim is_solvable(solver.pattern, scrap) != ends_with_estimate(result)
 
   opening = "Scrap {names.of_scrap(scrap)} has {scrap.size().with_noun("stitch", "stitches")}"
-  if not solver.is_small(scrap) {
-    return "{opening}, and I solve only up to {solver.max_solved_stitches}. Solving overlapping "
-      + "strips of {solver.strip_columns} columns puts it at {@sum_text(scrap)}."
+  if not is_small(scrap) {
+    return "{opening}, and I solve only up to {max_solved_stitches}. Solving overlapping "
+      + "strips of {strip_columns} columns puts it at {sum_text(edit solver, scrap)}."
   }
 
-  blue = @options(scrap, :blue)
-  red = @options(scrap, :red)
+  blue = strategy.ranked_options(edit solver, scrap, :blue)
+  red = strategy.ranked_options(edit solver, scrap, :red)
   rule = if blue.is_empty() or red.is_empty() {
     "one more than that"
   } else {
@@ -68,7 +37,7 @@ pub fn Tutor.derivation(edit self, scrap: Shape) -> Text {
   }
 
   "{opening}. {best_pull_text("Blue", blue)} {best_pull_text("Red", red)} "
-    + "The scrap is worth {rule}: {@sum_text(scrap)}."
+    + "The scrap is worth {rule}: {sum_text(edit solver, scrap)}."
 }
 
 fn best_pull_text(player_name: Str, options: [Option]) -> Text {
@@ -77,28 +46,36 @@ fn best_pull_text(player_name: Str, options: [Option]) -> Text {
 }
 
 // Lists each scrap's worth, and their sum if there's more than one.
-pub fn Tutor.scrap_table(edit self, shape: Shape) -> List<Text> {
+pub fn scrap_table(edit solver: Solver, shape: Shape) -> List<Text> {
   var rows: List<List<Text>> = [["Scrap", "Stitches", "Spare moves"]]
-  scraps = @solver.pattern.scraps(shape)
+  scraps = solver.pattern.scraps(shape)
   for scrap in scraps {
-    rows.push([names.of_scrap(scrap), "{scrap.size()}", @sum_text(scrap)])
+    rows.push([names.of_scrap(scrap), "{scrap.size()}", sum_text(edit solver, scrap)])
   }
 
-  if scraps.size > 1 { rows.push(["Sum", "{shape.size()}", @sum_text(shape)]) }
+  if scraps.size > 1 {
+    rows.push(["Sum", "{shape.size()}", sum_text(edit solver, shape)])
+  }
+
   indented_table(rows, [:left, :right, :left])
 }
 
 // Compares the first few of a player's ranked options: what each costs in its own scrap, and the
 // sum that it leaves.
-pub fn Tutor.option_table(edit self, shape: Shape, player: Color, options: [Option]) -> List<Text> {
+pub fn option_table(
+  edit solver: Solver,
+  shape: Shape,
+  player: Color,
+  options: [Option],
+) -> List<Text> {
   proved require every option in options { shape.has(option.stitch) }
 
   var rows: List<List<Text>> = [["Pull", "Scrap", "Costs {player}", "Leaves a sum of"]]
   for option in options.first_items(shown_options) {
     proof fabric.a_stitch_is_in_a_column(shape, option.stitch)
-    scrap = @solver.pattern.scrap_at(shape, option.stitch.column)
-    before = @solver.appraise(scrap)
-    after = @solver.appraise(@solver.pattern.pull(scrap, option.stitch))
+    scrap = solver.pattern.scrap_at(shape, option.stitch.column)
+    before = solver.appraise(scrap)
+    after = solver.appraise(solver.pattern.pull(scrap, option.stitch))
 
     // A good pull costs less than an estimate's error, so their difference would mean nothing.
     cost = if before.is_exact { worth.fraction_text(before.worth - after.worth) } else { "unknown" }
@@ -171,11 +148,11 @@ pub fn comparison(made: Option, best: Option) -> Text {
 }
 
 // Judges a pull that the player made, and names any that the tutor would have made instead.
-pub fn Tutor.verdict_text(edit self, shape: Shape, stitch: Stitch) -> Text {
-  proved require @solver.pattern.can_pull(shape, :blue, stitch)
-  claim verdicts.blames_rightly(result.starts_with("blunder"), @solver.pattern, shape, stitch)
+pub fn verdict_text(edit solver: Solver, shape: Shape, stitch: Stitch) -> Text {
+  proved require solver.pattern.can_pull(shape, :blue, stitch)
+  claim verdicts.blames_rightly(result.starts_with("blunder"), solver.pattern, shape, stitch)
 
-  judgment = verdicts.judge(edit @solver, shape, stitch)
+  judgment = verdicts.judge(edit solver, shape, stitch)
   text = "{judgment.verdict}. {names.of_stitch(stitch)} leaves {worth_text(judgment.made.leaves)}."
   advice = judgment.advice else return text
   "{text} I'd have pulled {names.of_stitch(advice.stitch)}, which leaves {worth_text(advice.leaves)}."
@@ -189,13 +166,12 @@ pub data Review { lines: List<Text>, blunder: Int? }
 spec fn reviews_rightly(row: [Text], pattern: Pattern, round: Round) -> Bool {
   [_, _, verdict, leaves, _, _] = row else return false
   verdicts.blames_rightly(verdict == "blunder", pattern, round.before, round.pull)
-    and is_labeled_estimate(leaves)
-      != solver.is_solvable(pattern, pattern.pull(round.before, round.pull))
+    and is_labeled_estimate(leaves) != is_solvable(pattern, pattern.pull(round.before, round.pull))
 }
 
-pub fn Tutor.review(edit self, rounds: [Round]) -> Review {
-  proved require every round in rounds { @solver.pattern.can_pull(round.before, :blue, round.pull) }
-  spec pattern = old @solver.pattern
+pub fn review(edit solver: Solver, rounds: [Round]) -> Review {
+  proved require every round in rounds { solver.pattern.can_pull(round.before, :blue, round.pull) }
+  spec pattern = old solver.pattern
   claim before indented_table(cells, _) {
     cells.size == rounds.size + 1
       and every at, round in rounds { reviews_rightly(cells[at + 1], pattern, round) }
@@ -213,9 +189,9 @@ pub fn Tutor.review(edit self, rounds: [Round]) -> Review {
   var rows: List<List<Text>> = [["Round", "You", "Verdict", "Leaves", "Tutor", "Red"]]
   var blunder: Int? = none
   for at, round in rounds {
-    invariant @solver.pattern == pattern and rows.size == at + 1
+    invariant solver.pattern == pattern and rows.size == at + 1
 
-    judgment = verdicts.judge(edit @solver, round.before, round.pull)
+    judgment = verdicts.judge(edit solver, round.before, round.pull)
     if judgment.verdict is :blunder { blunder = at + 1 }
     rows.push([
       "{at + 1}",

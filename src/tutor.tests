@@ -5,15 +5,15 @@ const large = large_blue_scrap(beside: "o")
 
 fn scraps_in(drawing: Str) -> Text {
   sweater = drawn(drawing)
-  var tutor = Tutor(sweater.pattern)
-  tutor.scrap_table(sweater.shape).join("\n")
+  var solver = Solver(sweater.pattern)
+  scrap_table(edit solver, sweater.shape).join("\n")
 }
 
 fn advice(drawing: Str, player: Color) -> Text {
   sweater = drawn(drawing)
-  var tutor = Tutor(sweater.pattern)
-  options = tutor.options(sweater.shape, player)
-  lines = [reasoning(player, options)] + tutor.option_table(sweater.shape, player, options)
+  var solver = Solver(sweater.pattern)
+  options = strategy.ranked_options(edit solver, sweater.shape, player)
+  lines = [reasoning(player, options)] + option_table(edit solver, sweater.shape, player, options)
   lines.join("\n")
 }
 
@@ -67,8 +67,8 @@ test "the tutor says when a certain win was preferred to a better estimate" {
 
 fn derivation_of(drawing: Str) -> Text {
   sweater = drawn(drawing)
-  var tutor = Tutor(sweater.pattern)
-  wording.wrap(tutor.derivation(sweater.pattern.scraps(sweater.shape)[0])).join(" ")
+  var solver = Solver(sweater.pattern)
+  wording.wrap(derivation(edit solver, sweater.pattern.scraps(sweater.shape)[0])).join(" ")
 }
 
 test "a scrap's worth is derived from each side's best pull" {
@@ -90,10 +90,10 @@ test "a verdict names the first pull just if its sum reads differently" {
   pattern.blue = Shape.empty()
   for stitch in rng.sample(sweater.shape.stitches(), 30) { pattern.blue.add(stitch) }
 
-  var tutor = Tutor(pattern)
-  options = tutor.options(sweater.shape, :blue)
+  var solver = Solver(pattern)
+  options = strategy.ranked_options(edit solver, sweater.shape, :blue)
   for option in options {
-    expect tutor.verdict_text(sweater.shape, option.stitch).contains("I'd have pulled")
+    expect verdict_text(edit solver, sweater.shape, option.stitch).contains("I'd have pulled")
       == (worth_text(option.leaves) != worth_text(options[0].leaves))
   }
 }
