@@ -8,7 +8,9 @@ import ./picture
 import ./solver { Solver }
 import ./strategy { Option }
 import ./theory
-import ./tutor
+import ./tutor/rankings
+import ./tutor/reviews
+import ./tutor/scraps
 import ./wording { ends_with_estimate }
 
 // The lines that promise or announce a result.
@@ -213,7 +215,7 @@ fn Session.preview(edit self, stitch: Stitch) {
   @draw(@game.shape, left)
   count = @game.shape.without(left).size().with_noun("stitch", "stitches")
   @say(
-    "Pulling {names.of_stitch(stitch)} would take {count}, and leave a sum of {tutor.sum_text(edit @tutor_solver, left)}."
+    "Pulling {names.of_stitch(stitch)} would take {count}, and leave a sum of {scraps.sum_text(edit @tutor_solver, left)}."
   )
 }
 
@@ -227,7 +229,7 @@ fn Session.explain_scrap(edit self, column: Column) {
 
   if fabric.has_column(@game.shape.columns(), column) {
     @say(
-      "Tutor: {tutor.derivation(edit @tutor_solver, @sweater.pattern.scrap_at(@game.shape, column))}"
+      "Tutor: {scraps.derivation(edit @tutor_solver, @sweater.pattern.scrap_at(@game.shape, column))}"
     )
   } else {
     @say("There's no stitch in column {names.of_column(column)}.")
@@ -262,7 +264,7 @@ fn Session.finish(edit self) {
 // Judges the pulls only now, so that a game with the tutor off doesn't wait for verdicts.
 fn Session.review(edit self) {
   if @game.rounds.is_empty() { return @say(no_rounds) }
-  review = tutor.review(edit @tutor_solver, @game.rounds)
+  review = reviews.review(edit @tutor_solver, @game.rounds)
   @output += review.lines
   if review.blunder is some(number) {
     @say("You threw away a win in round {number}. Type retry {number} to try it again.")
@@ -324,7 +326,7 @@ fn Session.play_round(edit self, stitch: Stitch, is_explained: Bool) {
   @game.pull(stitch)
   @say("You pull {@story_of(stitch, start)}")
   if is_explained {
-    @say("Round {@game.rounds.size}: {tutor.verdict_text(edit @tutor_solver, start, stitch)}")
+    @say("Round {@game.rounds.size}: {reviews.verdict_text(edit @tutor_solver, start, stitch)}")
   }
 
   before_reply = @game.shape
@@ -351,7 +353,7 @@ fn Session.explain_reply(edit self, shape: Shape, reply: Reply) {
 fn Session.admit_going_easy(edit self, made: Option, best: Option) {
   proved require @game.red_had_a_better_pull()
 
-  @say("Tutor: Red went easy. {tutor.comparison(made, best)}")
+  @say("Tutor: Red went easy. {rankings.comparison(made, best)}")
 }
 
 fn Session.explain(edit self, shape: Shape, player: Color, options: [Option]) {
@@ -379,8 +381,8 @@ fn Session.explain(edit self, shape: Shape, player: Color, options: [Option]) {
       and prose.ends_with("red can force a win.") == (is_exact and winner == :red)
   }
 
-  @say("Tutor: {tutor.reasoning(player, options)}")
-  @output += tutor.option_table(edit @tutor_solver, shape, player, options)
+  @say("Tutor: {rankings.reasoning(player, options)}")
+  @output += rankings.option_table(edit @tutor_solver, shape, player, options)
 }
 
 // Names the latest pull, and tells what it did to the fabric that was there before it.
@@ -409,7 +411,7 @@ fn Session.story_of(self, stitch: Stitch, before: Shape) -> Text {
 fn Session.show(edit self, before: Shape) {
   @draw(before, @game.shape)
   if @is_tutor_on and not @game.shape.is_empty() {
-    @output += tutor.scrap_table(edit @tutor_solver, @game.shape)
+    @output += scraps.scrap_table(edit @tutor_solver, @game.shape)
     @output.push("")
   }
 }
