@@ -121,10 +121,10 @@ test "on a full sweater, a declared win stays certain to the end" {
   sweater = knitting.knit(seed, :child, 0)
   var game = Game(sweater.pattern, sweater.shape, is_gentle: each(false, true))
   var rng = random.new(seed)
-  var coach = Solver(sweater.pattern)
+  var solver = Solver(sweater.pattern)
   while game.winner() is none {
     // The player blunders until the computer declares, and then plays as well as possible.
-    options = strategy.ranked_options(edit coach, game.shape, :blue)
+    options = strategy.ranked_options(edit solver, game.shape, :blue)
     game.pull(options[if game.has_declared_win { 0 } else { rng.below(options.size) }].stitch)
     reply = game.reply()
     if game.has_declared_win { expect reply?.made.is_certain_win(:red) == true }

@@ -30,8 +30,8 @@ pub fn knit(seed: Int, fit: Fit, edge: Edge) -> Sweater uses nothing {
   shape = outline(lengths)
   var pattern = Pattern { blue: dye(edit rng, shape), cables: cross_cables(edit rng, lengths) }
   loop {
-    var judge = Solver(pattern)
-    fraction = judge.appraise(shape).worth - edge * whole_move
+    var solver = Solver(pattern)
+    fraction = solver.appraise(shape).worth - edge * whole_move
     if whole_move / 4 <= fraction <= 3 * whole_move / 4 { return Sweater { pattern, shape } }
     leader: Color = if fraction > whole_move / 2 { :blue } else { :red }
     stitch = rng.choice(pattern.pulls(shape, leader)) else panic("the leading side has a stitch")

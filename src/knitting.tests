@@ -24,8 +24,8 @@ test "blue starts with the edge that was asked for, and 1/4 to 3/4 of a move mor
   (fit, seed): (Fit, Int) =
     each((:baby, -1), (:baby, 0), (:baby, Int.max_value()), (:child, 0), (:adult, 0))
   sweater = knit(seed, fit, edge)
-  var judge = Solver(sweater.pattern)
-  appraisal = judge.appraise(sweater.shape)
+  var solver = Solver(sweater.pattern)
+  appraisal = solver.appraise(sweater.shape)
   expect appraisal.is_exact == (fit == :baby)
   expect (4 * edge + 1) * whole_move <= 4 * appraisal.worth <= (4 * edge + 3) * whole_move
 }

@@ -28,13 +28,16 @@ const no_rounds = "No round has been played."
 pub type Session {
   sweater: Sweater,
   game: Game,
+  // A solver changes as it remembers scraps. The tutor has its own, apart from the game's, so that
+  // only pulls edit the game, and `try` or `review` can be proved to leave it identical.
   tutor_solver: Solver,
   is_tutor_on: Bool,
   is_colored: Bool,
   pub readonly has_quit: Bool,
   output: List<Text>,
 }
-  // The picture, the game and the tutor are all about the same sweater.
+  // The sweater has the pattern for drawing. Each solver has a copy, since the worths that it
+  // remembers are right only for that pattern. All three are the same.
   claim @game.solver.pattern == @sweater.pattern and @tutor_solver.pattern == @sweater.pattern
   claim not @sweater.shape.is_empty()
 

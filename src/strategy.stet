@@ -94,9 +94,18 @@ pub spec fn has_exact_sums_in_order(options: [Option], player: Color) -> Bool {
   }
 }
 
-// Lists all of a player's pulls, best first. A certain win comes before any estimate, however good
-// that looks. Blue's certain losses come after any estimate, while red ranks the two together by
-// their sums. Of two pulls that are otherwise equal, the lower one comes first.
+// The groups that a player's pulls are ranked in, from first to last.
+type Tier = certain_win | ordinary | last_resort
+
+// A certain win comes before any estimate, however good that looks. Blue keeps a certain loss as a
+// last resort, since an estimate may hide a win. Red doesn't gamble, and ranks the two together.
+fn Option.tier(self, player: Color) -> Tier {
+  if @is_certain_win(player) { return :certain_win }
+  if player is :blue and @is_certain_loss(player) { :last_resort } else { :ordinary }
+}
+
+// Lists all of a player's pulls, best first. In each tier the best sum comes first, and of equal
+// pulls the lowest, and then the leftmost.
 pub fn ranked_options(edit solver: Solver, shape: Shape, player: Color) -> List<Option> {
   spec pattern = old solver.pattern
   claim solver.pattern == pattern
@@ -128,12 +137,8 @@ pub fn ranked_options(edit solver: Solver, shape: Shape, player: Color) -> List<
   }
 
   options.sort_by(option => {
-    (
-      not option.is_certain_win(player),
-      player is :blue and option.is_certain_loss(player),
-      -lead(player, option.leaves.worth),
-      -option.stitch.row,
-    )
+    tier = Int(option.tier(player))
+    (tier, -lead(player, option.leaves.worth), -option.stitch.row, option.stitch.column)
   })
 
   options

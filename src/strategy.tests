@@ -2,8 +2,8 @@ import ./samples { Referee, drawn, random_sweater }
 
 fn options_in(drawing: Str, player: Color) -> List<Option> {
   sweater = drawn(drawing)
-  var judge = Solver(sweater.pattern)
-  ranked_options(edit judge, sweater.shape, player)
+  var solver = Solver(sweater.pattern)
+  ranked_options(edit solver, sweater.shape, player)
 }
 
 test "a player with no stitch has no options" { expect options_in("# #", :red).is_empty() }
@@ -28,8 +28,8 @@ test "an estimate is never a certain win" {
 
 test "the certain wins are just the pulls that beat every reply" (seed: Int, player: Color) {
   sweater = random_sweater(seed, 5, 4)
-  var judge = Solver(sweater.pattern), referee = Referee(sweater.pattern)
-  options = ranked_options(edit judge, sweater.shape, player)
+  var solver = Solver(sweater.pattern), referee = Referee(sweater.pattern)
+  options = ranked_options(edit solver, sweater.shape, player)
   for option in options {
     left = sweater.pattern.pull(sweater.shape, option.stitch)
     expect option.is_certain_win(player) == not referee.mover_wins(left, player.other())
@@ -52,12 +52,12 @@ test "among only estimates or only certain losses, the pull that leaves the best
   (drawing, player): (Text, Color) =
     each((large, :blue), (large, :red), ("#x# o # / o o # #", :red))
   sweater = drawn(drawing)
-  var judge = Solver(sweater.pattern)
-  options = ranked_options(edit judge, sweater.shape, player)
+  var solver = Solver(sweater.pattern)
+  options = ranked_options(edit solver, sweater.shape, player)
   expect not options[0].is_certain_win(player)
   var sums = List<Worth>()
   for option in options {
-    sums.push(judge.appraise(sweater.pattern.pull(sweater.shape, option.stitch)).worth)
+    sums.push(solver.appraise(sweater.pattern.pull(sweater.shape, option.stitch)).worth)
   }
 
   expect (if player is :red { sums } else { sums.reversed() }).is_sorted()

@@ -4,9 +4,9 @@ import ./samples { Referee, drawn, large_blue_scrap, random_sweater }
 // Returns the verdict on a pull, and then the name of any that's advised instead.
 fn judged(drawing: Str, name: Str) -> Text {
   sweater = drawn(drawing)
-  var coach = Solver(sweater.pattern)
+  var solver = Solver(sweater.pattern)
   stitch = names.parse_stitch(name) else panic("a stitch's name")
-  judgment = judge(edit coach, sweater.shape, stitch)
+  judgment = judge(edit solver, sweater.shape, stitch)
   advice = judgment.advice else return judgment.verdict.name
   "{judgment.verdict.name} {names.of_stitch(advice.stitch)}"
 }
@@ -38,10 +38,10 @@ test "with a large scrap, even the tutor's own certain win is unsure" {
 
 test "on small fabric, the blunders are just the pulls that turn a win into a loss" (seed: Int) {
   sweater = random_sweater(seed, 5, 4)
-  var coach = Solver(sweater.pattern), referee = Referee(sweater.pattern)
+  var solver = Solver(sweater.pattern), referee = Referee(sweater.pattern)
   could_win = referee.mover_wins(sweater.shape, :blue)
   for stitch in sweater.pattern.pulls(sweater.shape, :blue) {
     loses = referee.mover_wins(sweater.pattern.pull(sweater.shape, stitch), :red)
-    expect (judge(edit coach, sweater.shape, stitch).verdict == :blunder) == (could_win and loses)
+    expect (judge(edit solver, sweater.shape, stitch).verdict == :blunder) == (could_win and loses)
   }
 }
