@@ -217,9 +217,8 @@ fn Session.preview(edit self, stitch: Stitch) {
   left = @sweater.pattern.pull(@game.shape, stitch)
   @draw(@game.shape, left)
   count = @game.shape.without(left).size().with_noun("stitch", "stitches")
-  @say(
-    "Pulling {names.of_stitch(stitch)} would take {count}, and leave a sum of {scraps.sum_text(edit @tutor_solver, left)}."
-  )
+  sum = scraps.sum_text(edit @tutor_solver, left)
+  @say("Pulling {names.of_stitch(stitch)} would take {count}, and leave a sum of {sum}.")
 }
 
 fn Session.explain_scrap(edit self, column: Column) {
@@ -231,9 +230,8 @@ fn Session.explain_scrap(edit self, column: Column) {
   }
 
   if fabric.has_column(@game.shape.columns(), column) {
-    @say(
-      "Tutor: {scraps.derivation(edit @tutor_solver, @sweater.pattern.scrap_at(@game.shape, column))}"
-    )
+    scrap = @sweater.pattern.scrap_at(@game.shape, column)
+    @say("Tutor: {scraps.derivation(edit @tutor_solver, scrap)}")
   } else {
     @say("There's no stitch in column {names.of_column(column)}.")
   }
